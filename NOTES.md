@@ -1,0 +1,24 @@
+# Notes
+
+## Open questions about the spec
+- **How wide is a marker?** The spec gives no size, and a request has none. We take 1.6 mm for each
+  character, and 1 mm of clear space on each side. Check that against the shop's printers.
+- **Which part of a marker has to be within 75 mm of an end?** We take the strictest reading, all of
+  it. That can be met on every wire only if a marker is at most 50 mm wide, so a label has at most
+  24 characters.
+- **How is the pitch measured?** We take center to center, which is stricter than edge to edge.
+- **When is a wire too short for two markers?** We take it to be when two don't fit side by side.
+- **What if no layout meets the rules?** A wire that's shorter than its marker is refused. So is a
+  pitch that's less than the marker's width, unless the wire gets only one marker.
+- **Who may ask for markers?** The spec has no sign-in, so anyone who can reach the port can get the
+  check code of any label. Listen only on the shop's own network.
+
+## Rules that must always hold
+1. I find a marker within 75 mm of each end of every wire.
+2. Along a wire, the next marker is never farther away than the pitch that I asked for.
+3. A wire that's too short for two markers gets exactly one, in its middle.
+4. I can read every marker: none hangs off the wire, and none is printed over another.
+5. A wire that can be marked by these rules is never refused.
+6. Under the same key, a label always has the same check code, so old wires still scan.
+7. My machine gets the markers for its own wires, in the order that it asked, whatever other
+   machines do.
