@@ -1,0 +1,33 @@
+// Measurements are in tenths of a millimeter, as in the module.
+
+fn centers(length: Distance, pitch: Distance, width: Width) -> List<Int> {
+  layout = lay_out(length, pitch, width)
+  List.filled_by(layout.count, index => layout.center(index))
+}
+
+test "a wire that's shorter than its marker is refused" {
+  expect centers(198, 3000, 200) fails :wire_too_short
+  expect centers(200, 3000, 200) == [100]
+}
+
+test "a wire that's too short for two markers gets one in the middle, whatever the pitch" {
+  expect centers(390, each(10, 200, 3000), 200) == [195]
+  expect centers(400, 3000, 200) == [100, 300]
+}
+
+test "a pitch that would make markers overlap is refused" {
+  expect centers(2000, 198, 200) fails :pitch_too_small
+  expect centers(2000, 200, 200) == [600, 800, 1000, 1200, 1400]
+}
+
+test "markers are evenly spaced, and leave 25 mm bare at each end" {
+  expect centers(10_000, 3000, 200) == [500, 3500, 6500, 9500]
+  expect centers(10_000, 4000, 200) == [350, 3450, 6550, 9650]
+  expect centers(10_010, 4000, 200) == [350, 3454, 6557, 9660]
+  expect centers(10_000, 50_000, 200) == [350, 9650]
+}
+
+test "a marker is added only when the others can't reach the end zones" {
+  expect centers(4300, 3000, 200) == [650, 3650]
+  expect centers(4310, 3000, 200) == [350, 2155, 3960]
+}

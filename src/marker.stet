@@ -1,0 +1,16 @@
+// What's printed on a wire, and how much room it takes.
+import ./layout { Width }
+
+pub const max_label_size = 24
+
+// These are in tenths of a millimeter. The clear space keeps adjacent markers' text apart.
+const character_width = 16
+const clear_space = 10
+
+pub type Label = Text where 1 <= it.size <= max_label_size and it.bytes.all(c => c is '!'..='~')
+
+pub data Marker { text: Text, width: Width }
+
+pub fn Marker.new(label: Label) -> Marker {
+  Marker { text: label, width: label.size * character_width + 2 * clear_space }
+}

@@ -1,0 +1,28 @@
+test "a request's numbers are read as millimeters" {
+  line = each("MARK W1 1200 300", "  MARK\tW1  01200 300 ")
+  expect parse_request(line) == Request { label: "W1", length: 12_000, pitch: 3000 }
+}
+
+test "the smallest and the largest values are accepted" {
+  expect parse_request("MARK ! 1 1") == Request { label: "!", length: 10, pitch: 10 }
+
+  label = "~".repeat(24)
+  expect parse_request("MARK {label} 1000000 1000000")
+    == Request { label, length: 10_000_000, pitch: 10_000_000 }
+}
+
+test "a line that isn't a whole request is rejected" {
+  expect parse_request(each("", "mark W1 9 9", "MARKS W1 9 9")) fails :unknown_command
+  expect parse_request(each("MARK", "MARK W1 9", "MARK W 1 9 9")) fails :bad_fields
+}
+
+test "a label that can't be printed is rejected" {
+  label: List<u8> = each(List.filled(25, u8('W')), copy "Wé".bytes, ['W', 0], [127], [255])
+  expect parse_request(concat(["MARK ", label, " 900 300"])) fails :bad_label
+}
+
+test "a number that isn't a whole count of millimeters in range is rejected" {
+  number = each("0", "-5", "+5", "12.5", "1e3", "9mm", "1000001", "99999999999999999999999")
+  expect parse_request("MARK W1 {number} 300") fails :bad_length
+  expect parse_request("MARK W1 900 {number}") fails :bad_pitch
+}
