@@ -1,26 +1,35 @@
-// wire-markers --listen HOST:PORT
+// SHOP_KEY=HEX wire-markers --listen HOST:PORT
 //
 // Tells cutting machines and planners where to print the markers on each wire.
 
 import cli
 import net
+import settings
 import tasks
 import server/listener
+import ./check_code { ShopKey }
 import ./talk
 
 data Options is cli.Cli {
   listen: net.Address,  // where clients connect
 }
 
-// The exit code is 2 for a bad option, and 1 for any other failure.
+// There's no default, since codes made under any other key wouldn't scan.
+fn read_shop_key() -> ShopKey {
+  secret = settings.secret("SHOP_KEY") else fail settings.invalid("SHOP_KEY", "isn't set")
+  ShopKey.from_hex(secret.expose()) else fail settings.invalid("SHOP_KEY", "must be 32 hex digits")
+}
+
+// The exit code is 2 for a bad option or key, and 1 for any other failure.
 fn main() {
   Options { listen: address } = cli.read<Options>("wire-markers")
+  key = read_shop_key()
   has_listened = listener.serve(
     address.host,
     address.port,
     talk.options,
     port => Console.line("listening on {address.line_with_port(port)}"),
-    connection => talk.handle_connection(edit connection),
+    connection => talk.handle_connection(edit connection, key),
     talk.send_goodbye,
   )
   if not has_listened { tasks.quit(1) }

@@ -1,10 +1,12 @@
 // These tests run the real main on a simulated network and clock.
-import server/scenarios { checkpoint, send_sigterm, write_bytes }
+import server/scenarios { checkpoint, kill, run_command, send_sigterm, start, write_bytes }
 
 with scenarios
 
+const shop_key = "000102030405060708090a0b0c0d0e0f"
+
 fn with_server(scenario: fn()) {
-  scenarios.run(main, settings: ["--listen", "127.0.0.1:8090"], scenario)
+  scenarios.run(main, settings: ["SHOP_KEY={shop_key}", "--listen", "127.0.0.1:8090"], scenario)
 }
 
 // Sends text on the named connection, which stays open, and returns what arrives within a second.
@@ -15,40 +17,70 @@ fn send(connection: Str, text: Str) -> Text {
 test "a reply has the position and the text of each marker" {
   with_server(() => {
     expect send("a", "MARK W101 1000 400\n")
-      == "OK 4 8.4\n29.2 W101\n343.1 W101\n657.0 W101\n970.8 W101\n"
-    expect send("a", "MARK W101 15 400\r\n") == "OK 1 8.4\n7.5 W101\n"
+      == "OK 4 18.0\n34.0 W101 F8D19\n344.7 W101 F8D19\n655.4 W101 F8D19\n966.0 W101 F8D19\n"
+    expect send("a", "MARK W101 35 400\r\n") == "OK 1 18.0\n17.5 W101 F8D19\n"
   })
 }
 
 test "a refused wire gets one line, and the connection goes on" {
   (request, reply) = each(
-    ("MARK W101 8 400", "ERR wire_too_short the marker is 8.4 mm wide"),
-    ("MARK W101 900 8", "ERR pitch_too_small the marker is 8.4 mm wide"),
+    ("MARK W101 17 400", "ERR wire_too_short the marker is 18.0 mm wide"),
+    ("MARK W101 900 17", "ERR pitch_too_small the marker is 18.0 mm wide"),
     ("MARK W101 900", "ERR bad_fields expected MARK LABEL LENGTH PITCH"),
     ("MARK Wé 900 400", "ERR bad_label a label is 1 to 24 printable ASCII characters"),
     ("MARK W101 0 400", "ERR bad_length a length is a whole number of mm from 1 to 1000000"),
     ("MARK W101 900 0", "ERR bad_pitch a pitch is a whole number of mm from 1 to 1000000"),
   )
   with_server(() => {
-    expect send("a", "{request}\nMARK W101 15 400\n") == "{reply}\nOK 1 8.4\n7.5 W101\n"
+    expect send("a", "{request}\nMARK W101 35 400\n") == "{reply}\nOK 1 18.0\n17.5 W101 F8D19\n"
   })
 }
 
 test "an unknown command or a line that's too long closes the connection" {
   (request, error) = each(
     ("HELLO", "ERR unknown_command expected MARK LABEL LENGTH PITCH\n"),
-    ("MARK W101 15 400".pad_end(1025), "ERR line_too_long a line is at most 1024 bytes\n"),
+    ("MARK W101 35 400".pad_end(1025), "ERR line_too_long a line is at most 1024 bytes\n"),
   )
   with_server(() => {
-    reply = write_bytes("a", "{request}\nMARK W101 15 400\n", 1s)
+    reply = write_bytes("a", "{request}\nMARK W101 35 400\n", 1s)
     expect reply.bytes() == error
     expect reply.is_closed()
   })
 }
 
+test "the longest label makes a marker of 50 mm" {
+  label = "~".repeat(24)
+  with_server(() => {
+    expect send("a", "MARK {label} 99 400\n") == "OK 1 50.0\n49.5 {label} 7NYKV\n"
+  })
+}
+
+test "a check code outlasts a restart, and depends on the key" {
+  with_server(() => {
+    expect send("a", "MARK W101 35 400\n") == "OK 1 18.0\n17.5 W101 F8D19\n"
+
+    kill()
+    start([])
+    expect send("b", "MARK W101 20 90\n") == "OK 1 18.0\n10.0 W101 F8D19\n"
+
+    start(["SHOP_KEY=ffffffffffffffffffffffffffffffff"])
+    expect send("c", "MARK W101 35 400\n") == "OK 1 18.0\n17.5 W101 Y3BP9\n"
+  })
+}
+
+test "the server doesn't start without a valid key, and doesn't log a mistyped one" {
+  (variable, reason) = each(("", "isn't set"), ("SHOP_KEY={shop_key}0", "must be 32 hex digits"))
+  scenarios.run(main, autostart: false, () => {
+    since = checkpoint()
+    expect run_command("{variable} --listen 127.0.0.1:8090").exit_code == 2
+    expect since.was_logged("SHOP_KEY: {reason}")
+    expect not since.was_logged(shop_key)
+  })
+}
+
 test "a shutdown doesn't wait for an idle client" {
   with_server(() => {
-    expect send("a", "MARK W101 15 400\n").starts_with("OK 1 ")
+    expect send("a", "MARK W101 35 400\n").starts_with("OK 1 ")
     since = checkpoint()
     send_sigterm()
     expect since.exit_codes() == [0]

@@ -1,6 +1,8 @@
 // What's printed on a wire, and how much room it takes.
+import ./check_code { ShopKey }
 import ./layout { Width }
 
+// With a space and the check code, this many characters fill the widest marker.
 pub const max_label_size = 24
 
 // These are in tenths of a millimeter. The clear space keeps adjacent markers' text apart.
@@ -11,6 +13,7 @@ pub type Label = Text where 1 <= it.size <= max_label_size and it.bytes.all(c =>
 
 pub data Marker { text: Text, width: Width }
 
-pub fn Marker.new(label: Label) -> Marker {
-  Marker { text: label, width: label.size * character_width + 2 * clear_space }
+pub fn Marker.new(label: Label, key: ShopKey) -> Marker {
+  text = "{label} {key.code_for(label)}"
+  Marker { text, width: text.size * character_width + 2 * clear_space }
 }

@@ -2,6 +2,7 @@
 import net
 import tasks
 import server/listener
+import ./check_code { ShopKey }
 import ./layout { Layout }
 import ./marker { Marker }
 import ./protocol { Request }
@@ -18,7 +19,7 @@ pub const options: listener.Options = listener.Options {
   memory_per_connection: 256 << 10,
 }
 
-pub fn handle_connection(edit connection: listener.Connection) {
+pub fn handle_connection(edit connection: listener.Connection, key: ShopKey) {
   loop {
     connection.mark_idle()  // A shutdown doesn't wait for a connection that is between requests.
     line = connection.read_line(max_line_size)
@@ -30,12 +31,12 @@ pub fn handle_connection(edit connection: listener.Connection) {
       continue
     }
 
-    answer(edit connection, request)
+    answer(edit connection, request, key)
   }
 }
 
-fn answer(edit connection: listener.Connection, request: Request) {
-  printed = Marker(request.label)
+fn answer(edit connection: listener.Connection, request: Request, key: ShopKey) {
+  printed = Marker(request.label, key)
   places = layout.lay_out(request.length, request.pitch, printed.width) catch refusal {
     return connection.send(protocol.refusal_line(refusal, printed))
   }
