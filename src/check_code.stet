@@ -24,6 +24,15 @@ pub fn ShopKey.from_hex(text: Str) -> ShopKey? {
 
 // Returns the low 25 bits of the label's SipHash-2-4, with the most significant character first.
 pub fn ShopKey.code_for(self, label: Str) -> Text {
+  // This repeats the constants on purpose, so that changing one breaks the proof.
+  claim result.size == 5
+  claim every at in 0..5 {
+    result[at]
+      == "0123456789ABCDEFGHJKMNPQRSTVWXYZ"[
+        Int((siphash.siphash_spec(@bytes[..], label.bytes, 2, 4) >> (20 - 5 * at)) & 31)
+      ]
+  }
+
   hash = siphash.siphash(@bytes, label.bytes)
   var code = ""
   for place in reverse 0..code_size {

@@ -5,6 +5,7 @@
 
 pub const tenths_per_mm = 10
 pub const max_distance_mm = 1_000_000
+const max_distance = max_distance_mm * tenths_per_mm
 
 // The first and the last marker lie wholly within this distance of their ends of the wire.
 const end_zone = 75 * tenths_per_mm
@@ -13,7 +14,7 @@ const end_zone = 75 * tenths_per_mm
 const preferred_margin = 25 * tenths_per_mm
 
 // A wire's length, or a pitch.
-pub type Distance = Int where 0 < it <= max_distance_mm * tenths_per_mm and it % 2 == 0
+pub type Distance = Int where 0 < it <= max_distance and it % 2 == 0
 
 // How much of the wire one marker covers. On a wire that's just too short for two, a marker that's
 // wider than 50 mm would reach out of the end zones.
@@ -23,7 +24,15 @@ pub type Refusal = wire_too_short | pitch_too_small
 
 // Evenly spaced markers. The first `longer_steps` steps take up the remainder, a tenth each.
 // A long wire has thousands of markers, so their positions are worked out as they're needed.
-pub type Layout { pub readonly count: Int, first: Int, step: Int = 0, longer_steps: Int = 0 }
+pub type Layout {
+  pub readonly count: Bounded,
+  first: Bounded,
+  step: Bounded = 0,
+  longer_steps: Bounded = 0,
+}
+
+// No distance along a wire, and no count of markers, is more than the longest wire's length.
+type Bounded = Int where 0 <= it <= max_distance
 
 // Returns the distance from the start of the wire to the center of a marker.
 pub fn Layout.center(self, index: Int) -> Int {
@@ -32,8 +41,46 @@ pub fn Layout.center(self, index: Int) -> Int {
   @first + index * @step + min(index, @longer_steps)
 }
 
-// Places as few markers as the rules allow, symmetrically about the middle of the wire.
+// Places as few markers as the rules allow, and leaves both ends of the wire equally bare.
 pub fn lay_out(length: Distance, pitch: Distance, width: Width) -> Layout {
+  // The claims spell out the spec's 75 mm, so that a slip in a constant can't change them too.
+
+  // A wire is refused only if a marker would have to hang off it, or overlap the next.
+  claim fails == (length < width or (length >= 2 * width and pitch < width))
+
+  // A wire that's too short for two markers gets exactly one, centered. Any other gets more.
+  claim if succeeds {
+    if length < 2 * width {
+      result.count == 1 and 2 * result.center(0) == length
+    } else {
+      result.count >= 2
+    }
+  }
+
+  // All of the first marker is within 75 mm of the start, and all of the last within 75 of the end.
+  claim if succeeds { result.center(0) + width / 2 <= 750 }
+  claim if succeeds { result.center(result.count - 1) - width / 2 >= length - 750 }
+
+  // Consecutive markers are never farther apart than the pitch.
+  claim if succeeds {
+    every i in 1..result.count { result.center(i) - result.center(i - 1) <= pitch }
+  }
+
+  // Every marker lies wholly on the wire.
+  claim if succeeds {
+    every i in 0..result.count { width / 2 <= result.center(i) <= length - width / 2 }
+  }
+
+  // No marker is printed over an earlier one.
+  claim if succeeds {
+    every i in 0..result.count {
+      every earlier in 0..i { result.center(earlier) + width <= result.center(i) }
+    }
+  }
+
+  // No marker is wasted: with one fewer, full pitches wouldn't reach both end zones.
+  claim if succeeds and result.count > 2 { (result.count - 2) * pitch + 2 * 750 - width < length }
+
   if length < width { fail Refusal.wire_too_short }
   if length < 2 * width { return Layout { count: 1, first: length / 2 } }
   if pitch < width { fail Refusal.pitch_too_small }

@@ -2,6 +2,8 @@
 //
 // Tells cutting machines and planners where to print the markers on each wire.
 
+must only panic explicitly
+
 import cli
 import net
 import settings
