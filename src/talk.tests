@@ -1,0 +1,149 @@
+// Scripted cutting machines talk to the real listener. Their replies are judged as text, by the
+// spec's words, so these tests cover the path from the socket to the proved layout and back.
+import fake_net
+import test_peers { Client, Step, with_peers }
+
+with fake_net
+
+const port = 8090
+
+// Lengths are in millimeters.
+data Wire { label: Text, length: Int, pitch: Int }
+
+fn Wire.request(self) -> Text { "MARK {@label} {@length} {@pitch}\n" }
+
+fn shop_key() -> ShopKey {
+  ShopKey.from_hex("000102030405060708090a0b0c0d0e0f") else panic("the test's key isn't valid")
+}
+
+// A client that connects, and then takes these steps.
+fn machine(name: Str, steps: [Step]) -> Client {
+  Client { name, steps: [Step { after_ms: 10, action: :dial(port) }] + steps }
+}
+
+// Runs the machines together for ten seconds, and returns all that each one received.
+fn run_machines(machines: [Client]) -> Map<Text, Text> {
+  key = shop_key()
+  var received = Map<Text, Text>()
+  outcome = with_peers(
+    10s,
+    [],
+    machines,
+    (event, bytes) => {
+      received.get_or_insert(event.peer, "").add(bytes.utf8_lossy())
+      bytes.clear()
+      []
+    },
+    () => listener.serve(
+      "127.0.0.1",
+      port,
+      options,
+      _ => {},
+      connection => handle_connection(edit connection, key),
+      send_goodbye,
+    ),
+  )
+  expect outcome.unfinished_steps.is_empty()
+  received
+}
+
+// Reads millimeters with one decimal place, such as "17.5", as tenths.
+fn tenths(text: Str) -> Int {
+  expect text.size >= 3 and text[text.size - 2] == '.'
+  text.replace(".", "").to_int() else panic("not a measurement: {text}")
+}
+
+// Expects that `received` is a right reply to each wire, in order, and nothing else.
+fn expect_replies(received: Str, wires: [Wire]) {
+  lines = received.lines()
+  var at = 0
+  for wire in wires { at += expect_reply(lines[at..], wire) }
+  expect at == lines.size and received.ends_with("\n")
+}
+
+// Expects that the lines begin with a right reply to the wire, and returns its number of lines.
+fn expect_reply(lines: [Str], wire: Wire) -> Int {
+  text = "{wire.label} {shop_key().code_for(wire.label)}"
+  width = 16 * text.size + 20
+  length = wire.length * 10
+  pitch = wire.pitch * 10
+  has_room_for_two = length >= 2 * width
+
+  ["OK", count_word, width_word] = lines[0].words().list() else {
+    if length < width {
+      expect lines[0].starts_with("ERR wire_too_short ")
+    } else {
+      expect lines[0].starts_with("ERR pitch_too_small ") and has_room_for_two and pitch < width
+    }
+
+    return 1
+  }
+
+  count = count_word.to_int() else panic("not a count: {count_word}")
+  expect tenths(width_word) == width
+  centers = lines[1..count + 1].map(line => {
+    (center, printed) = line.cut(' ')
+    expect printed == text
+    tenths(center)
+  })
+
+  if has_room_for_two { expect count >= 2 } else { expect centers == [length / 2] }
+  expect centers.all(center => width / 2 <= center <= length - width / 2)
+  expect centers[0] + width / 2 <= 750
+  expect centers[count - 1] - width / 2 >= length - 750
+  for i in 1..count { expect width <= centers[i] - centers[i - 1] <= pitch }
+  count + 1
+}
+
+// The markers for these labels are 13.2, 18 and 50 mm wide. Every length up to 260 mm takes in the
+// shortest wire for one marker, for two, and for three.
+test "machines that send wires of edge-case lengths at once each get their own markers" {
+  pitch = each(13, 14, 17, 18, 49, 50, 51, 75, 100, 1_000_000)
+  jobs = ["A", "W101", "~".repeat(24)].map(label => {
+    (label, List.filled_by(260, i => Wire { label, length: i + 1, pitch }))
+  })
+
+  received = run_machines(jobs.map(((label, wires)) => {
+    machine(label, wires.chunks(20).map(batch => {
+      test_peers.send(1, batch.map(wire => wire.request()).join(""))
+    }))
+  }))
+
+  for (label, wires) in jobs { expect_replies(received.get(label) else "", wires) }
+}
+
+type WireLength = Int where 1 <= it <= 20_000
+type WirePitch = Int where 1 <= it <= 2000
+type LabelSize = Int where 1 <= it <= 24
+
+test "any wire gets a right reply" (size: LabelSize, length: WireLength, pitch: WirePitch) {
+  wire = Wire { label: "W".repeat(size), length, pitch }
+  received = run_machines([machine("cutter", [test_peers.send(0, wire.request())])])
+  expect_replies(received.get("cutter") else "", [wire])
+}
+
+test "a request that arrives a byte at a time gets the same reply" {
+  steps = "MARK W101 35 400\r\n".char_list().map(c => test_peers.send(100, "{c}"))
+  expect run_machines([machine("slow", steps)]).get("slow") == "OK 1 18.0\n17.5 W101 F8D19\n"
+}
+
+// Its pitch may have lost a digit, so an answer could put the markers in the wrong places.
+test "a request that's cut off before its newline isn't answered" {
+  steps = [test_peers.send(0, "MARK W101 35 400\nMARK W101 900 40"), Step { action: :shutdown }]
+  expect run_machines([machine("cut", steps)]).get("cut") == "OK 1 18.0\n17.5 W101 F8D19\n"
+}
+
+test "machines that stall or vanish during a long reply don't affect another" {
+  reel = Wire { label: "REEL", length: 200_000, pitch: 18 }
+  ask_for_reel = test_peers.send(0, reel.request())
+  stop_reading = Step { action: :limit_reads(0, 1000) }
+  wires = [reel, Wire { label: "W101", length: 1000, pitch: 400 }]
+  received = run_machines([
+    machine("stalled", [stop_reading, ask_for_reel]),
+    machine("vanished", [stop_reading, ask_for_reel, Step { after_ms: 50, action: :reset }]),
+    machine("healthy", wires.map(wire => test_peers.send(40, wire.request()))),
+  ])
+
+  expect received.get("stalled") == ""
+  expect_replies(received.get("healthy") else "", wires)
+}
