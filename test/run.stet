@@ -1,0 +1,76 @@
+// Tries the built server on real sockets: the largest reply, and many machines at once.
+//
+// It runs in an empty folder, with the program's path in PROGRAM and a free port in PORT.
+import conns { Conns }
+import exec
+import net
+import settings
+import unix
+
+// Sends each text on a connection of its own, all at once, and returns what each one receives.
+fn exchange(port: net.Port, requests: [Text]) -> List<Text> {
+  var machines = Conns<Int>.new(conns.Limits {
+    max_unsent_bytes: 1 << 20,
+    max_connections: requests.size,
+    idle_timeout: 60s,
+    write_timeout: 60s,
+  })
+
+  for id, request in requests {
+    if not machines.add(id, net.connect("127.0.0.1", port)) { panic("couldn't add a machine") }
+    if machines.send(id, request) is not :queued { panic("couldn't send a request") }
+    machines.shutdown(id)
+  }
+
+  var replies = List.filled(requests.size, List<u8>())
+  while not machines.is_empty() {
+    machines.wait()
+    while machines.next() is some(event) {
+      match event {
+        :data(id, bytes) => replies[id].extend(bytes)
+        :closed(_, reason) => if reason is not :closed { panic("a connection ended: {reason}") }
+        :accepted(_, _) | :read_closed(_) | :writable(_) => {}
+      }
+    }
+  }
+
+  replies.map(reply => reply.utf8_lossy())
+}
+
+// The longest wire, with the narrowest marker at its smallest pitch, has the most markers.
+fn try_the_largest_reply(port: net.Port) {
+  var expected = "OK 71420 13.2\n"
+  for i in 0..71_420 { expected.add("{67 + 14 * i}.0 A VF435\n") }
+
+  replies = exchange(port, List.filled_by(20, _ => "MARK A 1000000 14\n"))
+  if replies.any(reply => reply != expected) { panic("a wrong reply for the longest wire") }
+}
+
+// Each machine has a length of its own, so a reply that went to another would be noticed.
+fn try_many_machines(port: net.Port) {
+  replies = exchange(port, List.filled_by(200, id => "MARK W101 {200 + id} 400\n".repeat(500)))
+  for id, reply in replies {
+    if reply != "OK 2 18.0\n34.0 W101 F8D19\n{166 + id}.0 W101 F8D19\n".repeat(500) {
+      panic("a wrong reply for machine {id}")
+    }
+  }
+}
+
+fn main() {
+  program = Env.get("PROGRAM") else panic("PROGRAM isn't set")
+  port = settings.port("PORT") else panic("PORT isn't set")
+  command = exec.any_program(program, ["--listen", "127.0.0.1:{port}"])
+  key = exec.EnvVar { name: "SHOP_KEY", value: "000102030405060708090a0b0c0d0e0f" }
+  setup = exec.Start { settings: [key], output: :pipe, error: :inherit }
+  :started(server) = exec.start(command, setup) else panic("the server didn't start")
+  if Exec.stream(server, :output)?.next() is none { panic("the server didn't start") }
+
+  try_the_largest_reply(port)
+  try_many_machines(port)
+
+  // On Windows, :term is a kill.
+  stopped = exec.stop(server, :term, 10s)
+  if stopped is not :exited(0) and Process.system() is not :windows {
+    panic("the server didn't stop cleanly")
+  }
+}
