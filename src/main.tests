@@ -1,5 +1,5 @@
 // These tests run the real main on a simulated network and clock.
-import server/scenarios { checkpoint, kill, run_command, send_sigterm, start, write_bytes }
+import server/scenarios { checkpoint, kill, run_command, send_sigterm, start, wait, write_bytes }
 
 with scenarios
 
@@ -75,6 +75,17 @@ test "the server doesn't start without a valid key, and doesn't log a mistyped o
     expect run_command("{variable} --listen 127.0.0.1:8090").exit_code == 2
     expect since.was_logged("SHOP_KEY: {reason}")
     expect not since.was_logged(shop_key)
+  })
+}
+
+test "a connection that's silent for a minute is closed with no message" {
+  with_server(() => {
+    expect send("a", "MARK W101 35 400\n").starts_with("OK 1 ")
+    wait(55s)
+    expect not write_bytes("a", "", 1s).is_closed()
+
+    reply = write_bytes("a", "", 10s)
+    expect reply.is_closed() and reply.bytes().is_empty()
   })
 }
 
