@@ -22,3 +22,13 @@
 6. Under the same key, a label always has the same check code, so old wires still scan.
 7. My machine gets the markers for its own wires, in the order that it asked, whatever other
    machines do.
+
+## Other rules
+- Markers are evenly spaced, to within 0.1 mm, and both ends of the wire are left equally bare.
+- On a wire with two markers or more, each end has 25 mm bare, for stripping and for a terminal. It
+  has more if the pitch requires that, and less, or none, if the markers would otherwise overlap.
+- Labels are case-sensitive, so `W101` and `w101` have different check codes.
+- A last request that has no newline isn't answered, since it may have been cut off.
+- A connection that's silent for 60 s is closed with no message, so a machine that pauses between
+  jobs has to connect again. So is one that reads none of a reply for 60 s.
+- Without a valid `SHOP_KEY`, the server doesn't start, and exits with 2.

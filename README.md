@@ -1,10 +1,76 @@
 # Wire marker print server
 
-Tells cutting machines and planners, over TCP, where to print the identification markers on a wire.
+Tells cutting machines and planners, over TCP, where to print the identification markers on a cut
+wire, and what each one says.
+
+## Running it
+    stet build
+    SHOP_KEY=000102030405060708090a0b0c0d0e0f tmp/main --listen 127.0.0.1:9100
+
+`SHOP_KEY` is the shop's secret, as 32 hex digits. The one above is only a sample, so make your own,
+once, with `od -An -N16 -tx1 /dev/urandom | tr -d ' '`. Keep it safe: another key gives every label
+another check code. The server saves nothing, and stops on SIGTERM.
 
 ## The protocol
-A request is one line, `MARK LABEL LENGTH PITCH`, with the length and the pitch in whole millimeters.
-The reply is `OK COUNT WIDTH` and then a line `CENTER TEXT` for each marker, or else one line,
-`ERR CODE MESSAGE`.
+A request is one line, ending in LF or CR LF:
 
-A marker's text is the label, a space and a check code under the key in `SHOP_KEY`.
+    MARK LABEL LENGTH PITCH
+
+The label is 1 to 24 printable ASCII characters, with no spaces. The length and the pitch are whole
+millimeters, from 1 to 1000000. A client may send many requests without waiting, and the replies come
+in the same order.
+
+The reply is `OK COUNT WIDTH`, and then `COUNT` lines of `CENTER TEXT`. `WIDTH` is how much of the
+wire each marker covers, and `CENTER` is the distance from the start of the wire to the marker's
+middle. Both are in millimeters, with one decimal place. `TEXT` is the label, a space and the check
+code. If the connection ends before all the lines have come, ask again.
+
+    > MARK W101 1000 400
+    < OK 4 18.0
+    < 34.0 W101 F8D19
+    < 344.7 W101 F8D19
+    < 655.4 W101 F8D19
+    < 966.0 W101 F8D19
+    > MARK W101 35 400
+    < OK 1 18.0
+    < 17.5 W101 F8D19
+    > MARK W101 17 400
+    < ERR wire_too_short the marker is 18.0 mm wide
+
+An error is one line, `ERR CODE MESSAGE`.
+
+| Code | Meaning | The connection |
+|-|-|-|
+| `wire_too_short` | The wire is shorter than one marker | stays open |
+| `pitch_too_small` | Markers at this pitch would overlap | stays open |
+| `bad_label`, `bad_length`, `bad_pitch` | That field isn't as described above | stays open |
+| `bad_fields` | `MARK` isn't followed by exactly three fields | stays open |
+| `unknown_command` | The line doesn't begin with `MARK`, or is blank | closes |
+| `line_too_long` | The line is over 1024 bytes | closes |
+| `busy` | The server has no room for another client | closes |
+
+## The check code
+A scanner that has the key can work out the code. Take the SipHash-2-4 of the label's bytes under the
+key's 16 bytes, as a 64-bit number. Write its low 25 bits as five digits of Crockford's base 32
+(`0123456789ABCDEFGHJKMNPQRSTVWXYZ`), most significant first. Under the sample key, `W101` hashes to
+0xf7b00e1c20f43429, which gives `F8D19`. A mistyped or foreign label passes about once in 33 million.
+
+## What's proved
+For every length, pitch and marker width that the server accepts:
+- The whole first marker is within 75 mm of the start, and the whole last one within 75 mm of the end.
+- The centers of consecutive markers are never farther apart than the pitch.
+- A wire that's too short for two markers side by side gets exactly one, centered. Any other gets at
+  least two, and no more than these rules need.
+- Every marker lies wholly on the wire, and none overlaps another.
+- A layout is refused exactly when the wire is shorter than a marker, or when it has room for two
+  and the pitch is less than a marker's width.
+
+A marker's width is 1.6 mm for each character of its text, plus 2 mm. The check code is exactly the
+function of the key's bytes and the label that's described above. No overflow or bad index in this
+project's code can crash a connection.
+
+## What's only tested
+Reading the key and the requests, putting the label and its code in the marker's text, and writing
+the proved positions into replies are only tested. So are the even spacing and the bare ends that
+NOTES.md describes, and serving many machines at once, including ones that stall or vanish.
+test/run.stet tries the built server with the largest reply, and with 200 machines.
