@@ -41,12 +41,29 @@ pub fn Layout.center(self, index: Int) -> Int {
   @first + index * @step + min(index, @longer_steps)
 }
 
+// The distance to a marker's center from the center of the one before.
+spec fn Layout.step_to(self, index: Int) -> Int {
+  require 1 <= index < @count
+
+  @center(index) - @center(index - 1)
+}
+
+// Every layout is evenly spaced: no two of its steps differ by more than 0.1 mm.
+pub proof fn is_evenly_spaced(layout: Layout, i: Int, j: Int) {
+  require 1 <= i < layout.count, 1 <= j < layout.count
+
+  claim layout.step_to(i) - layout.step_to(j) <= 1
+}
+
 // Places as few markers as the rules allow, and leaves both ends of the wire equally bare.
 pub fn lay_out(length: Distance, pitch: Distance, width: Width) -> Layout {
-  // The claims spell out the spec's 75 mm, so that a slip in a constant can't change them too.
+  // The claims spell out the 75 mm and the 25 mm, so that a slip in a constant can't change them
+  // too.
 
-  // A wire is refused only if a marker would have to hang off it, or overlap the next.
+  // A wire is refused only if a marker would have to hang off it, or overlap the next, and the
+  // refusal says which.
   claim fails == (length < width or (length >= 2 * width and pitch < width))
+  claim (fails :wire_too_short) == (length < width)
 
   // A wire that's too short for two markers gets exactly one, centered. Any other gets more.
   claim if succeeds {
@@ -80,6 +97,19 @@ pub fn lay_out(length: Distance, pitch: Distance, width: Width) -> Layout {
 
   // No marker is wasted: with one fewer, full pitches wouldn't reach both end zones.
   claim if succeeds and result.count > 2 { (result.count - 2) * pitch + 2 * 750 - width < length }
+
+  // Both ends are left equally bare.
+  claim if succeeds { result.center(0) == length - result.center(result.count - 1) }
+
+  // With two markers or more, an end has over 25 mm bare only if every step is already a full
+  // pitch, and under 25 mm only if the markers already touch.
+  claim if succeeds and result.center(0) - width / 2 > 250 {
+    every i in 1..result.count { result.step_to(i) == pitch }
+  }
+
+  claim if succeeds and result.center(0) - width / 2 < 250 {
+    every i in 1..result.count { result.step_to(i) == width }
+  }
 
   if length < width { fail Refusal.wire_too_short }
   if length < 2 * width { return Layout { count: 1, first: length / 2 } }

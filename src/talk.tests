@@ -92,7 +92,20 @@ fn expect_reply(lines: [Str], wire: Wire) -> Int {
   expect centers[0] + width / 2 <= 750
   expect centers[count - 1] - width / 2 >= length - 750
   for i in 1..count { expect width <= centers[i] - centers[i - 1] <= pitch }
+  expect centers[0] == length - centers[count - 1]
+  if count >= 2 { expect_even_spacing(centers, width, pitch) }
   count + 1
+}
+
+// Expects even steps, which leave 25 mm bare unless they can't be any longer, or any shorter.
+fn expect_even_spacing(centers: [Int], width: Int, pitch: Int) {
+  steps = List.filled_by(centers.size - 1, i => centers[i + 1] - centers[i]).sorted()
+  (shortest, longest) = (steps[0], steps[steps.size - 1])
+  expect longest - shortest <= 1
+
+  bare = centers[0] - width / 2
+  if bare > 250 { expect shortest == pitch }
+  if bare < 250 { expect longest == width }
 }
 
 // The markers for these labels are 13.2, 18 and 50 mm wide. Every length up to 260 mm takes in the
