@@ -12,8 +12,19 @@ const code_size = 5
 
 pub type ShopKey { bytes: [u8; 16] }
 
+// Whether the text is this key in hex: two digits for each byte, in order, the high one first.
+pub spec fn ShopKey.is_spelled_by(self, text: [u8]) -> Bool {
+  text.size == 32 and every at in 0..16 {
+    @bytes[at] == 16 * digit_of(text[2 * at]) + digit_of(text[2 * at + 1])
+  }
+}
+
 // Returns none unless the text is exactly 32 hex digits.
 pub fn ShopKey.from_hex(text: Str) -> ShopKey? {
+  claim (result is not none)
+    == (text.size == 32 and every c in text.bytes { c is '0'..='9' | 'a'..='f' | 'A'..='F' })
+  claim if result is some(key) { key.is_spelled_by(text) }
+
   decoded = try codec.from_hex(text)
   if decoded.size != 16 { return none }
 

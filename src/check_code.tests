@@ -34,3 +34,11 @@ test "a key is exactly 32 hex digits" {
   text = each("", "0".repeat(30), "0".repeat(31), "0".repeat(34), "g".repeat(32))
   expect ShopKey.from_hex(text) is none
 }
+
+test "every digit of the key changes the codes" {
+  sample = "000102030405060708090a0b0c0d0e0f"
+  for at in 0..32 {
+    mistyped = "{sample[..at]}{if sample[at] == 'f' { "e" } else { "f" }}{sample[at + 1..]}"
+    expect key(mistyped).code_for("W101") != "F8D19"
+  }
+}

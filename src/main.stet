@@ -12,6 +12,13 @@ import server/listener
 import ./check_code { ShopKey }
 import ./talk
 
+// Every check code is made under the key that SHOP_KEY spells.
+claim before ShopKey.code_for(key, _) {
+  any settings.secret(name) returned some(secret) {
+    name == "SHOP_KEY" and key.is_spelled_by(secret.expose())
+  }
+}
+
 data Options is cli.Cli {
   listen: net.Address,  // where clients connect
 }
