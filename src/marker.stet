@@ -14,6 +14,9 @@ pub type Label = Text where 1 <= it.size <= max_label_size and it.bytes.all(c =>
 pub data Marker { text: Text, width: Width }
 
 pub fn Marker.new(label: Label, key: ShopKey) -> Marker {
+  // A marker has its label, a space and that label's own check code.
+  claim result.text.bytes == label.bytes + [' '] + key.code_for(label).bytes
+
   // The room that's set aside is enough for all that's printed: 1.6 mm a character, and 2 mm clear.
   claim result.width == 16 * result.text.size + 20
 

@@ -7,6 +7,19 @@ pub data Request { label: Label, length: Distance, pitch: Distance }
 pub type BadRequest = unknown_command | bad_fields | bad_label | bad_length | bad_pitch
 
 pub fn parse_request(line: [u8]) -> Request {
+  spec words = line.word_list()
+
+  // A line is rejected only if it has a problem, and the error names the first one.
+  claim fails == (first_problem(words) is not none)
+  claim if fails problem { first_problem(words) == some(problem) }
+
+  // The request holds just what the line says, with its millimeters as tenths.
+  claim if succeeds {
+    result.label.bytes == words[1]
+      and result.length == 10 * value_of_digits(words[2], 10)
+      and result.pitch == 10 * value_of_digits(words[3], 10)
+  }
+
   match line.words().list() {
     ["MARK", label, length, pitch] => Request {
       label: parse_label(label) else fail BadRequest.bad_label,
@@ -16,6 +29,25 @@ pub fn parse_request(line: [u8]) -> Request {
     ["MARK", ..] => fail BadRequest.bad_fields
     else => fail BadRequest.unknown_command
   }
+}
+
+// What README.md says a request is. It spells out the limits, so that a slip in a constant or a
+// type can't change it too.
+spec fn first_problem(words: [List<u8>]) -> BadRequest? {
+  if words.size == 0 or words[0] != "MARK".bytes { return :unknown_command }
+  if words.size != 4 { return :bad_fields }
+  if not is_label(words[1]) { return :bad_label }
+  if not is_distance(words[2]) { return :bad_length }
+  if not is_distance(words[3]) { return :bad_pitch }
+  none
+}
+
+spec fn is_label(word: [u8]) -> Bool {
+  1 <= word.size <= 24 and every c in word { '!' <= c <= '~' }
+}
+
+spec fn is_distance(word: [u8]) -> Bool {
+  (every c in word { '0' <= c <= '9' }) and 1 <= value_of_digits(word, 10) <= 1_000_000
 }
 
 fn parse_label(word: [u8]) -> Label? { Label.of(try word.utf8()) }
