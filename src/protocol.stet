@@ -1,6 +1,7 @@
 // Reads requests and words replies. README.md describes the protocol.
 import ./layout { Distance, max_distance_mm, tenths_per_mm }
 import ./marker { Label, Marker, max_label_size }
+import ./reply_spec
 
 pub data Request { label: Label, length: Distance, pitch: Distance }
 
@@ -58,15 +59,26 @@ fn parse_distance(word: [u8]) -> Distance? {
 }
 
 // The first line of a reply, which says how many marker lines follow.
-pub fn header_line(count: Int, marker: Marker) -> Text { "OK {count} {format_mm(marker.width)}\n" }
+pub fn header_line(count: Int, marker: Marker) -> Text {
+  claim result.bytes == reply_spec.header(count, marker.width)
 
-pub fn marker_line(center: Int, marker: Marker) -> Text { "{format_mm(center)} {marker.text}\n" }
+  "OK {count} {format_mm(marker.width)}\n"
+}
+
+pub fn marker_line(center: Int, marker: Marker) -> Text {
+  proved require center >= 0
+  claim result.bytes == reply_spec.marker(center, marker.text)
+
+  "{format_mm(center)} {marker.text}\n"
+}
 
 fn format_mm(tenths: Int) -> Text { "{tenths / tenths_per_mm}.{tenths % tenths_per_mm}" }
 
 pub fn error_line(code: Str, message: Str) -> Text { "ERR {code} {message}\n" }
 
 pub fn bad_request_line(problem: BadRequest) -> Text {
+  claim result.bytes == reply_spec.rejection(problem)
+
   error_line(problem.name, match problem {
     :unknown_command | :bad_fields => "expected MARK LABEL LENGTH PITCH"
     :bad_label => "a label is 1 to {max_label_size} printable ASCII characters"
@@ -76,5 +88,7 @@ pub fn bad_request_line(problem: BadRequest) -> Text {
 }
 
 pub fn refusal_line(refusal: layout.Refusal, marker: Marker) -> Text {
+  claim result.bytes == reply_spec.refusal(refusal, marker.width)
+
   error_line(refusal.name, "the marker is {format_mm(marker.width)} mm wide")
 }

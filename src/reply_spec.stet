@@ -1,0 +1,48 @@
+// The bytes of each reply, as README.md describes them. Only claims use this.
+//
+// It shares no wording or formatting with protocol.stet, so that one slip can't change both.
+import ./layout { Refusal }
+import ./protocol { BadRequest }
+
+spec fn millimeters(tenths: Int) -> [u8] {
+  signed_decimal(tenths / 10) + ".".bytes + signed_decimal(tenths % 10)
+}
+
+// A machine that reads a measurement gets the right tenth: there's one digit after the point, and
+// with the number before the point it makes up the measurement.
+pub proof fn measurement_reads_back(tenths: Int) {
+  require 0 <= tenths <= 10_000_000
+
+  spec text = millimeters(tenths)
+  spec point = text.size - 2
+
+  claim text[point] == '.' and '0' <= text[point + 1] <= '9'
+  claim parsed_int(text[..point]) is some(mm) and 10 * mm + digit_of(text[point + 1]) == tenths
+}
+
+pub spec fn header(count: Int, width: Int) -> [u8] {
+  "OK ".bytes + signed_decimal(count) + " ".bytes + millimeters(width) + "\n".bytes
+}
+
+pub spec fn marker(center: Int, text: [u8]) -> [u8] {
+  millimeters(center) + " ".bytes + text + "\n".bytes
+}
+
+pub spec fn refusal(why: Refusal, width: Int) -> [u8] {
+  start = match why {
+    :wire_too_short => "ERR wire_too_short the marker is "
+    :pitch_too_small => "ERR pitch_too_small the marker is "
+  }
+
+  start.bytes + millimeters(width) + " mm wide\n".bytes
+}
+
+pub spec fn rejection(problem: BadRequest) -> [u8] {
+  match problem {
+    :unknown_command => "ERR unknown_command expected MARK LABEL LENGTH PITCH\n"
+    :bad_fields => "ERR bad_fields expected MARK LABEL LENGTH PITCH\n"
+    :bad_label => "ERR bad_label a label is 1 to 24 printable ASCII characters\n"
+    :bad_length => "ERR bad_length a length is a whole number of mm from 1 to 1000000\n"
+    :bad_pitch => "ERR bad_pitch a pitch is a whole number of mm from 1 to 1000000\n"
+  }
+}
