@@ -60,14 +60,14 @@ fn parse_distance(word: [u8]) -> Distance? {
 
 // The first line of a reply, which says how many marker lines follow.
 pub fn header_line(count: Int, marker: Marker) -> Text {
-  claim result.bytes == reply_spec.header(count, marker.width)
+  claim result.bytes == reply_spec.header_line(count, marker.width)
 
   "OK {count} {format_mm(marker.width)}\n"
 }
 
 pub fn marker_line(center: Int, marker: Marker) -> Text {
   proved require center >= 0
-  claim result.bytes == reply_spec.marker(center, marker.text)
+  claim result.bytes == reply_spec.marker_line(center, marker.text)
 
   "{format_mm(center)} {marker.text}\n"
 }

@@ -1,7 +1,8 @@
 // The bytes of each reply, as README.md describes them. Only claims use this.
 //
 // It shares no wording or formatting with protocol.stet, so that one slip can't change both.
-import ./layout { Refusal }
+import ./layout { Layout, Refusal }
+import ./marker { Marker }
 import ./protocol { BadRequest }
 
 spec fn millimeters(tenths: Int) -> [u8] {
@@ -20,12 +21,20 @@ pub proof fn measurement_reads_back(tenths: Int) {
   claim parsed_int(text[..point]) is some(mm) and 10 * mm + digit_of(text[point + 1]) == tenths
 }
 
-pub spec fn header(count: Int, width: Int) -> [u8] {
+pub spec fn header_line(count: Int, width: Int) -> [u8] {
   "OK ".bytes + signed_decimal(count) + " ".bytes + millimeters(width) + "\n".bytes
 }
 
-pub spec fn marker(center: Int, text: [u8]) -> [u8] {
+pub spec fn marker_line(center: Int, text: [u8]) -> [u8] {
   millimeters(center) + " ".bytes + text + "\n".bytes
+}
+
+// The header, and then a line for each of the first `count` positions, in order.
+pub spec fn markers(places: Layout, printed: Marker, count: Int) -> [u8] {
+  require 0 <= count <= places.count
+
+  if count == 0 { return header_line(places.count, printed.width) }
+  markers(places, printed, count - 1) + marker_line(places.center(count - 1), printed.text)
 }
 
 pub spec fn refusal(why: Refusal, width: Int) -> [u8] {

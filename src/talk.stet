@@ -6,6 +6,7 @@ import ./check_code { ShopKey }
 import ./layout { Layout }
 import ./marker { Marker }
 import ./protocol { Request }
+import ./reply_spec
 
 const max_line_size = 1024
 
@@ -19,43 +20,77 @@ pub const options: listener.Options = listener.Options {
   memory_per_connection: 256 << 10,
 }
 
+// What has been sent in reply to one line. Only proofs keep it.
+type Sent = ProofOnly<List<u8>>
+
 pub fn handle_connection(edit connection: listener.Connection, key: ShopKey) {
   loop {
     connection.mark_idle()  // A shutdown doesn't wait for a connection that is between requests.
     line = connection.read_line(max_line_size)
+    var sent: Sent = proof_only([])
     request = protocol.parse_request(line) catch problem {
-      connection.send(protocol.bad_request_line(problem))
+      send(edit connection, protocol.bad_request_line(problem), edit sent)
 
       // The client may be speaking some other protocol.
       if problem is :unknown_command { return }
       continue
     }
 
-    answer(edit connection, request, key)
+    answer(edit connection, request, key, edit sent)
   }
 }
 
-fn answer(edit connection: listener.Connection, request: Request, key: ShopKey) {
+fn answer(edit connection: listener.Connection, request: Request, key: ShopKey, edit sent: Sent) {
+  claim if succeeds {
+    printed = Marker(request.label, key)
+    if layout.lay_out(request.length, request.pitch, printed.width) returns places {
+      sent == old sent + reply_spec.markers(places, printed, places.count)
+    }
+  }
+
   printed = Marker(request.label, key)
   places = layout.lay_out(request.length, request.pitch, printed.width) catch refusal {
-    return connection.send(protocol.refusal_line(refusal, printed))
+    return send(edit connection, protocol.refusal_line(refusal, printed), edit sent)
   }
 
-  send_markers(edit connection, places, printed)
+  send_markers(edit connection, places, printed, edit sent)
 }
 
-fn send_markers(edit connection: listener.Connection, places: Layout, printed: Marker) {
+fn send_markers(
+  edit connection: listener.Connection,
+  places: Layout,
+  printed: Marker,
+  edit sent: Sent,
+) {
+  // However the reply is cut into pieces, it has every position once, in order.
+  claim if succeeds {
+    sent == old sent + reply_spec.markers(places, printed, places.count)
+  }
+
   var piece = protocol.header_line(places.count, printed)
   for index in 0..places.count {
+    invariant sent + piece.bytes == old sent + reply_spec.markers(places, printed, index)
+
     if piece.size >= piece_size {
-      connection.send(piece)
+      send(edit connection, piece, edit sent)
       piece.clear()
     }
 
     piece.add(protocol.marker_line(places.center(index), printed))
   }
 
-  connection.send(piece)
+  send(edit connection, piece, edit sent)
+}
+
+// Every reply goes through here, so that `sent` is what the connection was really given.
+fn send(edit connection: listener.Connection, bytes: [u8], edit sent: Sent) {
+  claim sent == old sent + bytes
+  claim before listener.Connection.send(_, given) { given == bytes }
+  claim listener.Connection.send.calls.size == 1
+  claim if succeeds { listener.Connection.send never failed }
+
+  sent = proof_only(sent + bytes)
+  connection.send(bytes)
 }
 
 // The listener calls this whenever a connection ends, unless handle_connection returned normally.
