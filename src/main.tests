@@ -48,6 +48,11 @@ test "an unknown command or a line that's too long closes the connection" {
   })
 }
 
+test "a line of 1024 bytes is answered, with either ending" {
+  line = "MARK W101 35 400".pad_end(1024) + each("\n", "\r\n")
+  with_server(() => { expect send("a", line) == "OK 1 18.0\n17.5 W101 F8D19\n" })
+}
+
 test "the longest label makes a marker of 50 mm" {
   label = "~".repeat(24)
   with_server(() => {

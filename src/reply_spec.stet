@@ -1,9 +1,22 @@
 // The bytes of each reply, as README.md describes them. Only claims use this.
 //
 // It shares no wording or formatting with protocol.stet, so that one slip can't change both.
+import ./check_code { ShopKey }
 import ./layout { Layout, Refusal }
 import ./marker { Marker }
 import ./protocol { BadRequest }
+
+// The whole reply to a line. The claims on `parse_request`, `Marker.new` and `lay_out` say what
+// those give.
+pub spec fn reply(line: [u8], key: ShopKey) -> [u8] {
+  request = protocol.parse_request(line) catch problem { return rejection(problem) }
+  printed = Marker(request.label, key)
+  places = layout.lay_out(request.length, request.pitch, printed.width) catch why {
+    return refusal(why, printed.width)
+  }
+
+  markers(places, printed, places.count)
+}
 
 spec fn millimeters(tenths: Int) -> [u8] {
   signed_decimal(tenths / 10) + ".".bytes + signed_decimal(tenths % 10)

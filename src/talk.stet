@@ -23,31 +23,68 @@ pub const options: listener.Options = listener.Options {
 // What has been sent in reply to one line. Only proofs keep it.
 type Sent = ProofOnly<List<u8>>
 
+type Next = read_on | close
+
 pub fn handle_connection(edit connection: listener.Connection, key: ShopKey) {
+  // Each line is answered once, on a connection that has sent all of the reply before it.
+  claim before respond(_, line, _, _) {
+    respond.calls.size + 1 == listener.Connection.read_line.calls.size
+      and last listener.Connection.read_line returned read
+      and read == line
+  }
+
+  claim before listener.Connection.read_line(_, _) {
+    respond.calls.size == listener.Connection.read_line.calls.size
+      and respond never failed
+      and respond never returned :close
+  }
+
+  // It goes on until a reply calls for closing, or the connection fails.
+  claim if succeeds {
+    last respond returned :close and respond.calls.size == listener.Connection.read_line.calls.size
+  }
+
+  claim if fails { listener.Connection.read_line failed _ or respond failed _ }
+
+  // Nothing else is read, skipped or sent.
+  claim never uses network except [listener.Connection.read_line, respond]
+  claim never uses listener.Connection.skip except [listener.Connection.read_line]
+
   loop {
     connection.mark_idle()  // A shutdown doesn't wait for a connection that is between requests.
     line = connection.read_line(max_line_size)
     var sent: Sent = proof_only([])
-    request = protocol.parse_request(line) catch problem {
-      send(edit connection, protocol.bad_request_line(problem), edit sent)
-
-      // The client may be speaking some other protocol.
-      if problem is :unknown_command { return }
-      continue
-    }
-
-    answer(edit connection, request, key, edit sent)
+    if respond(edit connection, line, key, edit sent) is :close { return }
   }
 }
 
-fn answer(edit connection: listener.Connection, request: Request, key: ShopKey, edit sent: Sent) {
+fn respond(
+  edit connection: listener.Connection,
+  line: [u8],
+  key: ShopKey,
+  edit sent: Sent,
+) -> Next {
+  // What's sent is the reply to this line, all of it and nothing more, unless a send fails.
+  claim if succeeds { sent == old sent + reply_spec.reply(line, key) }
   claim if succeeds {
-    printed = Marker(request.label, key)
-    if layout.lay_out(request.length, request.pitch, printed.width) returns places {
-      sent == old sent + reply_spec.markers(places, printed, places.count)
-    }
+    (result is :close) == (protocol.parse_request(line) fails :unknown_command)
   }
 
+  claim fails == (send failed _)
+  claim never uses network except [send]
+
+  request = protocol.parse_request(line) catch problem {
+    send(edit connection, protocol.bad_request_line(problem), edit sent)
+
+    // The client may be speaking some other protocol.
+    return if problem is :unknown_command { :close } else { :read_on }
+  }
+
+  answer(edit connection, request, key, edit sent)
+  :read_on
+}
+
+fn answer(edit connection: listener.Connection, request: Request, key: ShopKey, edit sent: Sent) {
   printed = Marker(request.label, key)
   places = layout.lay_out(request.length, request.pitch, printed.width) catch refusal {
     return send(edit connection, protocol.refusal_line(refusal, printed), edit sent)
@@ -87,7 +124,8 @@ fn send(edit connection: listener.Connection, bytes: [u8], edit sent: Sent) {
   claim sent == old sent + bytes
   claim before listener.Connection.send(_, given) { given == bytes }
   claim listener.Connection.send.calls.size == 1
-  claim if succeeds { listener.Connection.send never failed }
+  claim fails == (listener.Connection.send failed _)
+  claim never uses network except [listener.Connection.send]
 
   sent = proof_only(sent + bytes)
   connection.send(bytes)
