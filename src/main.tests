@@ -73,6 +73,30 @@ test "a check code outlasts a restart, and depends on the key" {
   })
 }
 
+test "under another key, nothing in a conversation differs but the check codes" {
+  last_line = each("HELLO", "MARK".pad_end(1025))
+  requests = [
+    "MARK W101 1000 400",
+    "MARK W101 17 400",
+    "MARK W101 900 17",
+    "MARK W101 900",
+    "MARK Wé 900 400",
+    "MARK W101 0 400",
+    "MARK W101 900 0",
+    "{last_line}\n",
+  ].join("\n")
+  with_server(() => {
+    since = checkpoint()
+    under_first_key = send("a", requests)
+    expect under_first_key.count("F8D19") == 4 and under_first_key.count("ERR ") == 7
+
+    other_key = "ffffffffffffffffffffffffffffffff"
+    start(["SHOP_KEY={other_key}"])
+    expect send("b", requests) == under_first_key.replace("F8D19", "Y3BP9")
+    expect not since.was_logged(shop_key) and not since.was_logged(other_key)
+  })
+}
+
 test "the server doesn't start without a valid key, and doesn't log a mistyped one" {
   (variable, reason) = each(("", "isn't set"), ("SHOP_KEY={shop_key}0", "must be 32 hex digits"))
   scenarios.run(main, autostart: false, () => {

@@ -18,6 +18,16 @@ pub spec fn reply(line: [u8], key: ShopKey) -> [u8] {
   markers(places, printed, places.count)
 }
 
+// The key shows only through the check code of the label that was asked for. Two keys give a line
+// the same reply, unless it's a wire that gets markers and they give its label different codes.
+pub proof fn key_shows_only_in_the_code(line: [u8], key: ShopKey, other_key: ShopKey) {
+  claim if reply(line, key) != reply(line, other_key) {
+    protocol.parse_request(line) returns request
+      and layout.lay_out(request.length, request.pitch, Marker(request.label, key).width) succeeds
+      and key.code_for(request.label) != other_key.code_for(request.label)
+  }
+}
+
 spec fn millimeters(tenths: Int) -> [u8] {
   signed_decimal(tenths / 10) + ".".bytes + signed_decimal(tenths % 10)
 }
