@@ -31,4 +31,6 @@
 - A last request that has no newline isn't answered, since it may have been cut off.
 - A connection that's silent for 60 s is closed with no message, so a machine that pauses between
   jobs has to connect again. So is one that reads none of a reply for 60 s.
+- On a full server, a connection that hasn't yet sent a request may be told `ERR busy` and closed,
+  to make room for a new one.
 - Without a valid `SHOP_KEY`, the server doesn't start, and exits with 2.

@@ -17,34 +17,48 @@ fn shop_key() -> ShopKey {
 }
 
 // A client that connects, and then takes these steps.
-fn machine(name: Str, steps: [Step]) -> Client {
-  Client { name, steps: [Step { after_ms: 10, action: :dial(port) }] + steps }
+fn machine(name: Str, steps: [Step], connects_at_ms: Int = 10) -> Client {
+  Client { name, steps: [Step { after_ms: connects_at_ms, action: :dial(port) }] + steps }
 }
 
-// Runs the machines together for ten seconds, and returns all that each one received.
-fn run_machines(machines: [Client]) -> Map<Text, Text> {
+// All that one machine received, and how and when the server ended its connection, if it did.
+data Outcome { text: Text = "", end: test_peers.EventKind? = none, end_ms: Int = 0 }
+
+// Runs the machines together for a time, against a listener with these settings.
+fn observe(machines: [Client], time: Duration, settings: listener.Options) -> Map<Text, Outcome> {
   key = shop_key()
-  var received = Map<Text, Text>()
-  outcome = with_peers(
-    10s,
+  var outcomes = Map<Text, Outcome>()
+  run = with_peers(
+    time,
     [],
     machines,
     (event, bytes) => {
-      received.get_or_insert(event.peer, "").add(bytes.utf8_lossy())
+      edit outcome = outcomes.get_or_insert(event.peer, Outcome {})
+      outcome.text.add(bytes.utf8_lossy())
       bytes.clear()
+      if event.kind is :ended | :reset and outcome.end is none {
+        outcome.end = event.kind
+        outcome.end_ms = event.at_ms
+      }
+
       []
     },
     () => listener.serve(
       "127.0.0.1",
       port,
-      options,
+      settings,
       _ => {},
       connection => handle_connection(edit connection, key),
       send_goodbye,
     ),
   )
-  expect outcome.unfinished_steps.is_empty()
-  received
+  expect run.unfinished_steps.is_empty()
+  outcomes
+}
+
+// Runs the machines together for ten seconds, and returns all that each one received.
+fn run_machines(machines: [Client]) -> Map<Text, Text> {
+  Map.of_pairs(observe(machines, 10s, options).map((name, outcome) => (name, outcome.text)))
 }
 
 // Reads millimeters with one decimal place, such as "17.5", as tenths.
@@ -159,4 +173,43 @@ test "machines that stall or vanish during a long reply don't affect another" {
 
   expect received.get("stalled") == ""
   expect_replies(received.get("healthy") else "", wires)
+}
+
+const short_request = "MARK W101 35 400\n"
+const short_reply = "OK 1 18.0\n17.5 W101 F8D19\n"
+const busy_line = "ERR busy the server is full, so try again later\n"
+
+test "a full server tells a new machine that it's busy, and serves one once there's room" {
+  ask = test_peers.send(0, short_request)
+  outcomes = observe(
+    [
+      machine("stays", [ask, test_peers.send(20_000, short_request)]),
+      machine("leaves", [ask, Step { after_ms: 25_000, action: :close }]),
+      machine("turned away", [ask], connects_at_ms: 10_000),
+      machine("let in", [ask], connects_at_ms: 26_000),
+    ],
+    30s,
+    listener.Options { ..options, max_connections: 2 },
+  )
+
+  expect outcomes.get("turned away")?.text == busy_line
+  expect outcomes.get("turned away")?.end == :ended
+  expect outcomes.get("stays") == Outcome { text: short_reply.repeat(2) }
+  expect outcomes.get("leaves")?.text == short_reply
+  expect outcomes.get("let in") == Outcome { text: short_reply }
+}
+
+test "on a full server, a connection that has never asked for anything gives way" {
+  outcomes = observe(
+    [
+      machine("silent", []),
+      machine("cutter", [test_peers.send(0, short_request)], connects_at_ms: 6000),
+    ],
+    10s,
+    listener.Options { ..options, max_connections: 1 },
+  )
+
+  expect outcomes.get("cutter") == Outcome { text: short_reply }
+  expect outcomes.get("silent")?.text == busy_line
+  expect outcomes.get("silent")?.end == :ended
 }
