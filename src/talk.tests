@@ -2,6 +2,7 @@
 // spec's words, so these tests cover the path from the socket to the proved layout and back.
 import fake_net
 import test_peers { Client, Step, with_peers }
+import server/fakes { FakeSignal }
 
 with fake_net
 
@@ -21,8 +22,8 @@ fn machine(name: Str, steps: [Step], connects_at_ms: Int = 10) -> Client {
   Client { name, steps: [Step { after_ms: connects_at_ms, action: :dial(port) }] + steps }
 }
 
-// All that one machine received, and how and when the server ended its connection, if it did.
-data Outcome { text: Text = "", end: test_peers.EventKind? = none, end_ms: Int = 0 }
+// All that one machine received, and how the server ended its connection, if it did.
+data Outcome { text: Text = "", end: test_peers.EventKind? = none }
 
 // Runs the machines together for a time, against a listener with these settings.
 fn observe(machines: [Client], time: Duration, settings: listener.Options) -> Map<Text, Outcome> {
@@ -36,10 +37,7 @@ fn observe(machines: [Client], time: Duration, settings: listener.Options) -> Ma
       edit outcome = outcomes.get_or_insert(event.peer, Outcome {})
       outcome.text.add(bytes.utf8_lossy())
       bytes.clear()
-      if event.kind is :ended | :reset and outcome.end is none {
-        outcome.end = event.kind
-        outcome.end_ms = event.at_ms
-      }
+      if event.kind is :ended | :reset and outcome.end is none { outcome.end = event.kind }
 
       []
     },
@@ -212,4 +210,63 @@ test "on a full server, a connection that has never asked for anything gives way
   expect outcomes.get("cutter") == Outcome { text: short_reply }
   expect outcomes.get("silent")?.text == busy_line
   expect outcomes.get("silent")?.end == :ended
+}
+
+// Its reply is about 190 KB, which is more than the network holds for a machine that doesn't read.
+const long_wire = Wire { label: "REEL", length: 200_000, pitch: 18 }
+
+// A machine that asks for the long wire, and reads nothing until a pause is over.
+fn pausing_machine(name: Str, pause_ms: Int) -> Client {
+  machine(name, [
+    Step { action: :limit_reads(0, 1000) },
+    test_peers.send(0, long_wire.request()),
+    Step { after_ms: pause_ms, action: :limit_reads(1 << 20, 1) },
+  ])
+}
+
+// Expects that the connection was reset, and that any text before that was the start of the reply.
+fn expect_cut_off(outcome: Outcome, whole_reply: Str) {
+  expect outcome.end == :reset
+  expect whole_reply.starts_with(outcome.text) and outcome.text.size < whole_reply.size
+}
+
+test "a machine that reads none of a reply for a minute is cut off, and no sooner" {
+  outcomes =
+    observe([pausing_machine("paused", 59_000), pausing_machine("stuck", 62_000)], 65s, options)
+
+  paused = outcomes.get("paused") else Outcome {}
+  expect_replies(paused.text, [long_wire])
+  expect paused.end is none
+  expect_cut_off(outcomes.get("stuck") else Outcome {}, paused.text)
+}
+
+test "a shutdown lets a reply finish if its machine reads it soon, and otherwise cuts it off"
+    with Signal = FakeSignal { at_ms: 1000 } {
+  outcomes =
+    observe([pausing_machine("paused", 4000), pausing_machine("stuck", 5000)], 10s, options)
+
+  paused = outcomes.get("paused") else Outcome {}
+  expect_replies(paused.text, [long_wire])
+  expect paused.end == :ended
+  expect_cut_off(outcomes.get("stuck") else Outcome {}, paused.text)
+}
+
+// The lengths put the stall at different places, including in output that the listener has held
+// back until the next read, when the connection already counts as idle.
+test "a shutdown answers the requests that have arrived, but not half of one"
+    with Signal = FakeSignal { at_ms: 1000 } {
+  wires = [
+    Wire { ..long_wire, length: each(1000, 70_000, 100_000, 140_000, 200_000) },
+    Wire { label: "W101", length: 35, pitch: 400 },
+  ]
+  requests = wires.map(wire => wire.request()).join("") + each("", "MARK W101 900 40")
+  steps = [
+    Step { action: :limit_reads(0, 1000) },
+    test_peers.send(0, requests),
+    Step { after_ms: 2000, action: :limit_reads(1 << 20, 1) },
+  ]
+
+  cutter = observe([machine("cutter", steps)], 10s, options).get("cutter") else Outcome {}
+  expect_replies(cutter.text, wires)
+  expect cutter.end == :ended
 }

@@ -1,4 +1,5 @@
-// Tries the built server on real sockets: the largest reply, and many machines at once.
+// Tries the built server on real sockets: the largest reply, many machines at once, and a shutdown
+// in the middle of a reply.
 //
 // It runs in an empty folder, with the program's path in PROGRAM and a free port in PORT.
 import conns { Conns }
@@ -56,6 +57,16 @@ fn try_many_machines(port: net.Port) {
   }
 }
 
+// Asks for 60 MB of replies, which is more than the system holds, and reads only their start.
+fn stall_in_a_reply(port: net.Port) -> net.Conn {
+  stalled = net.connect("127.0.0.1", port)
+  if Net.write(stalled, "MARK A 1000000 14\n".repeat(50)) is not :sent { panic("couldn't ask") }
+
+  var start = List<u8>()
+  if Net.read(stalled, edit start, 16) is not :ok(_) { panic("the reply didn't begin") }
+  stalled
+}
+
 fn main() {
   program = Env.get("PROGRAM") else panic("PROGRAM isn't set")
   port = settings.port("PORT") else panic("PORT isn't set")
@@ -67,6 +78,9 @@ fn main() {
 
   try_the_largest_reply(port)
   try_many_machines(port)
+
+  // This connection stays open until main ends, so the server has to give up on it.
+  _stalled = stall_in_a_reply(port)
 
   // On Windows, :term is a kill.
   stopped = exec.stop(server, :term, 10s)
