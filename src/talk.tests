@@ -25,8 +25,13 @@ fn machine(name: Str, steps: [Step], connects_at_ms: Int = 10) -> Client {
 // All that one machine received, and how the server ended its connection, if it did.
 data Outcome { text: Text = "", end: test_peers.EventKind? = none }
 
-// Runs the machines together for a time, against a listener with these settings.
-fn observe(machines: [Client], time: Duration, settings: listener.Options) -> Map<Text, Outcome> {
+// Runs the machines together for a time, against a listener with these settings. Also returns the
+// steps that they couldn't take.
+fn try_machines(
+  machines: [Client],
+  time: Duration,
+  settings: listener.Options,
+) -> (Map<Text, Outcome>, List<Step>) {
   key = shop_key()
   var outcomes = Map<Text, Outcome>()
   run = with_peers(
@@ -50,7 +55,13 @@ fn observe(machines: [Client], time: Duration, settings: listener.Options) -> Ma
       send_goodbye,
     ),
   )
-  expect run.unfinished_steps.is_empty()
+  (outcomes, run.unfinished_steps)
+}
+
+// The same, for machines that have to take all of their steps.
+fn observe(machines: [Client], time: Duration, settings: listener.Options) -> Map<Text, Outcome> {
+  (outcomes, unfinished_steps) = try_machines(machines, time, settings)
+  expect unfinished_steps.is_empty()
   outcomes
 }
 
@@ -269,4 +280,23 @@ test "a shutdown answers the requests that have arrived, but not half of one"
   cutter = observe([machine("cutter", steps)], 10s, options).get("cutter") else Outcome {}
   expect_replies(cutter.text, wires)
   expect cutter.end == :ended
+}
+
+// A machine may be cut off anywhere, but mustn't get a wrong byte, such as a goodbye in mid-reply.
+test "whatever fails, each machine gets only the start of its own replies" {
+  jobs = ["W1", "W2", "W3"].map(label => {
+    [Wire { label, length: 20_000, pitch: 15 }, Wire { label, length: 9, pitch: 400 }]
+  })
+
+  machines = jobs.map(wires => {
+    machine(wires[0].label, [test_peers.send(0, wires.map(wire => wire.request()).join(""))])
+  })
+
+  whole = run_machines(machines)
+  (under_faults, _) = simulate(() => try_machines(machines, 10s, options))
+  for wires in jobs {
+    replies = whole.get(wires[0].label) else ""
+    expect_replies(replies, wires)
+    expect replies.starts_with(under_faults.get(wires[0].label)?.text else "")
+  }
 }
