@@ -33,4 +33,6 @@
   jobs has to connect again. So is one that reads none of a reply for 60 s.
 - On a full server, a connection that hasn't yet sent a request may be told `ERR busy` and closed,
   to make room for a new one.
-- Without a valid `SHOP_KEY`, the server doesn't start, and exits with 2.
+- A connection that begins as HTTP is closed with no message.
+- Without a valid `SHOP_KEY`, the server doesn't start, and exits with 2. If it can't listen, it
+  exits with 1.

@@ -107,6 +107,21 @@ test "the server doesn't start without a valid key, and doesn't log a mistyped o
   })
 }
 
+test "a second server on the same port exits with 1, and the first goes on" {
+  with_server(() => {
+    expect run_command("SHOP_KEY={shop_key} --listen 127.0.0.1:8090").exit_code == 1
+    expect send("a", "MARK W101 35 400\n") == "OK 1 18.0\n17.5 W101 F8D19\n"
+  })
+}
+
+// A web page could otherwise have a browser in the shop post requests.
+test "a connection that begins as HTTP is closed with no message" {
+  with_server(() => {
+    reply = write_bytes("a", "POST / HTTP/1.1\r\nhost: a\r\n\r\nMARK W101 35 400\n", 1s)
+    expect reply.is_closed() and reply.bytes().is_empty()
+  })
+}
+
 test "a connection that's silent for a minute is closed with no message" {
   with_server(() => {
     expect send("a", "MARK W101 35 400\n").starts_with("OK 1 ")
