@@ -22,15 +22,19 @@
 6. Under the same key, a label always has the same check code, so old wires still scan.
 7. My machine gets the markers for its own wires, in the order that it asked, whatever other
    machines do.
+8. All that a reply tells me about the shop's key is the check code of the label that I asked for.
 
 ## Other rules
 - Markers are evenly spaced, to within 0.1 mm, and both ends of the wire are left equally bare.
 - On a wire with two markers or more, each end has 25 mm bare, for stripping and for a terminal. It
-  has more if the pitch requires that, and less, or none, if the markers would otherwise overlap.
+  has more if the pitch requires that, since no marker is added just to keep the 25 mm. It has less,
+  or none, if the markers would otherwise overlap.
 - Labels are case-sensitive, so `W101` and `w101` have different check codes.
 - A last request that has no newline isn't answered, since it may have been cut off.
 - A connection that's silent for 60 s is closed with no message, so a machine that pauses between
   jobs has to connect again. So is one that reads none of a reply for 60 s.
+- A shutdown answers the requests that have fully arrived, and takes at most 4 s. A machine that
+  hasn't read its replies by then has its connection reset, maybe in the middle of a line.
 - On a full server, a connection that hasn't yet sent a request may be told `ERR busy` and closed,
   to make room for a new one.
 - A connection that begins as HTTP is closed with no message.

@@ -23,7 +23,7 @@ in the same order.
 The reply is `OK COUNT WIDTH`, and then `COUNT` lines of `CENTER TEXT`. `WIDTH` is how much of the
 wire each marker covers, and `CENTER` is the distance from the start of the wire to the marker's
 middle. Both are in millimeters, with one decimal place. `TEXT` is the label, a space and the check
-code. If the connection ends before all the lines have come, ask again.
+code. If the connection ends before all the lines have come, each with its LF, ask again.
 
     > MARK W101 1000 400
     < OK 4 18.0
@@ -56,21 +56,51 @@ key's 16 bytes, as a 64-bit number. Write its low 25 bits as five digits of Croc
 0xf7b00e1c20f43429, which gives `F8D19`. A mistyped or foreign label passes about once in 33 million.
 
 ## What's proved
-For every length, pitch and marker width that the server accepts:
+**The layout,** for every length, pitch and marker width that the server accepts:
 - The whole first marker is within 75 mm of the start, and the whole last one within 75 mm of the end.
 - The centers of consecutive markers are never farther apart than the pitch.
 - A wire that's too short for two markers side by side gets exactly one, centered. Any other gets at
   least two, and no more than these rules need.
 - Every marker lies wholly on the wire, and none overlaps another.
+- Markers are evenly spaced, to within 0.1 mm, and both ends are equally bare. With two markers or
+  more, each end has 25 mm bare. It has more only if the markers are already a full pitch apart, and
+  less only if they already touch.
 - A layout is refused exactly when the wire is shorter than a marker, or when it has room for two
-  and the pitch is less than a marker's width.
+  and the pitch is less than a marker's width. The error says which.
 
-A marker's width is 1.6 mm for each character of its text, plus 2 mm. The check code is exactly the
-function of the key's bytes and the label that's described above. No overflow or bad index in this
-project's code can crash a connection.
+**The marker and the key:**
+- A marker's text is the label, a space and that label's check code. Its width is 1.6 mm for each
+  character, plus 2 mm.
+- The check code is exactly the function of the key's bytes and the label that's described above.
+- A key is accepted exactly when it's 32 hex digits, and every code is made under the 16 bytes that
+  `SHOP_KEY` spells.
+- The reply to a line depends on the key only through the check code of the label that it asks for,
+  and an error in reply to a line doesn't depend on the key at all. That says nothing of timing.
+
+**From the request to the reply,** for every line that a connection reads:
+- The line is accepted exactly when it's a request as described above. Otherwise the error names its
+  first problem.
+- The label, length and pitch that are laid out are those in the line.
+- The reply has the count, the width, and each position once, in order and to the right tenth, with
+  the marker's text. src/reply_spec.stet spells out its bytes.
+- Unless sending fails, the line gets that whole reply, once, before the next line is read, and
+  nothing else is sent in between. Of these replies, only `unknown_command` closes the connection.
+
+No overflow or bad index in this project's code can crash a connection.
+
+The proofs stop at Stet's listener. They begin with the lines that it reads, and end with the bytes
+that it's given to send.
 
 ## What's only tested
-Reading the key and the requests, putting the label and its code in the marker's text, and writing
-the proved positions into replies are only tested. So are the even spacing and the bare ends that
-NOTES.md describes, and serving many machines at once, including ones that stall or vanish.
-test/run.stet tries the built server with the largest reply, and with 200 machines.
+- That the server starts, hands each connection to the proved code, and exits with the right code.
+- Splitting what arrives into lines, the limit of 1024 bytes, and the errors `line_too_long` and
+  `busy`. The tests fill a server that has room for only one or two clients.
+- Serving many machines at once, including ones that stall or vanish, and that a reply which is cut
+  off is right as far as it goes.
+- Closing a connection that's silent for 60 s, or that reads none of a reply for 60 s.
+- A shutdown, including one in the middle of a reply.
+- That the key's hex digits aren't logged.
+- That the check codes match those of a separate implementation of SipHash.
+
+test/run.stet tries the built server with the largest reply, with 200 machines, and with a shutdown
+while a machine has stopped reading.

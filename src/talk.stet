@@ -26,7 +26,7 @@ type Sent = ProofOnly<List<u8>>
 type Next = read_on | close
 
 pub fn handle_connection(edit connection: listener.Connection, key: ShopKey) {
-  // Each line is answered once, on a connection that has sent all of the reply before it.
+  // Each line is answered once, before the next is read.
   claim before respond(_, line, _, _) {
     respond.calls.size + 1 == listener.Connection.read_line.calls.size
       and last listener.Connection.read_line returned read
