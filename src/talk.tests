@@ -17,6 +17,18 @@ fn shop_key() -> ShopKey {
   ShopKey.from_hex("000102030405060708090a0b0c0d0e0f") else panic("the test's key isn't valid")
 }
 
+fn serve(settings: listener.Options) -> Bool {
+  key = shop_key()
+  listener.serve(
+    "127.0.0.1",
+    port,
+    settings,
+    _ => {},
+    connection => handle_connection(edit connection, key),
+    send_goodbye,
+  )
+}
+
 // A client that connects, and then takes these steps.
 fn machine(name: Str, steps: [Step], connects_at_ms: Int = 10) -> Client {
   Client { name, steps: [Step { after_ms: connects_at_ms, action: :dial(port) }] + steps }
@@ -32,7 +44,6 @@ fn try_machines(
   time: Duration,
   settings: listener.Options,
 ) -> (Map<Text, Outcome>, List<Step>) {
-  key = shop_key()
   var outcomes = Map<Text, Outcome>()
   run = with_peers(
     time,
@@ -46,14 +57,7 @@ fn try_machines(
 
       []
     },
-    () => listener.serve(
-      "127.0.0.1",
-      port,
-      settings,
-      _ => {},
-      connection => handle_connection(edit connection, key),
-      send_goodbye,
-    ),
+    () => serve(settings),
   )
   (outcomes, run.unfinished_steps)
 }
@@ -182,6 +186,31 @@ test "machines that stall or vanish during a long reply don't affect another" {
 
   expect received.get("stalled") == ""
   expect_replies(received.get("healthy") else "", wires)
+}
+
+// The plainest kind of client, which reads nothing until it has written all of its job. Returns
+// what it then receives.
+fn write_then_read(job: Str) -> Text {
+  tasks.cancel_when(
+    () => {
+      _ = tasks.sleep(10ms)
+      planner = net.connect("127.0.0.1", port)
+      expect Net.write(planner, job) is :sent
+      Net.shutdown(planner)
+
+      var received = List<u8>()
+      while Net.read(planner, edit received, 64 << 10) is :ok(_) {}
+      received.utf8_lossy()
+    },
+    () => { _ = serve(options) },
+  )
+}
+
+// The requests, and each kind of reply, are more than the network holds.
+test "a planner that writes a whole job before it reads gets every reply" {
+  (length, pitch) = each((300, 75), (9, 75), (300, 9))
+  wires = List.filled_by(10_000, i => Wire { label: "2W{i}A22N-WHT", length, pitch })
+  expect_replies(write_then_read(wires.map(wire => wire.request()).join("")), wires)
 }
 
 const short_request = "MARK W101 35 400\n"
