@@ -18,7 +18,8 @@ A request is one line, ending in LF or CR LF:
 
 The label is 1 to 24 printable ASCII characters, with no spaces. The length and the pitch are whole
 millimeters, from 1 to 1000000. A client may send many requests without waiting, and the replies come
-in the same order.
+in the same order. It may write 8 MiB of requests, which is over 170,000 wires, before it reads any
+reply. With a larger job, or a server that's short of memory, it has to read while it writes.
 
 The reply is `OK COUNT WIDTH`, and then `COUNT` lines of `CENTER TEXT`. `WIDTH` is how much of the
 wire each marker covers, and `CENTER` is the distance from the start of the wire to the marker's
@@ -97,10 +98,11 @@ that it's given to send.
   `busy`. The tests fill a server that has room for only one or two clients.
 - Serving many machines at once, including ones that stall or vanish, and that a reply which is cut
   off is right as far as it goes.
+- That a client can write 8 MiB of requests before it reads.
 - Closing a connection that's silent for 60 s, or that reads none of a reply for 60 s.
 - A shutdown, including one in the middle of a reply.
 - That the key's hex digits aren't logged.
 - That the check codes match those of a separate implementation of SipHash.
 
-test/run.stet tries the built server with the largest reply, with 200 machines, and with a shutdown
-while a machine has stopped reading.
+test/run.stet tries the built server with the largest reply, with a job of 8 MiB, with 200 machines,
+and with a shutdown while a machine has stopped reading.

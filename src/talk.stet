@@ -13,10 +13,16 @@ const max_line_size = 1024
 // A long reply is sent in pieces of about this size, so a client that reads slowly holds little.
 const piece_size = 16 << 10
 
+// A client may write this much before it reads any reply. Unless its requests are taken in while a
+// reply waits to be sent, each side would wait for the other.
+const max_backlog_size = 8 << 20
+
 pub const options: listener.Options = listener.Options {
   shutdown_timeout: 4s,
-  limits: tasks.Limits { cpu: :per_slice(10s), memory: 1 << 20 },
+  // A backlog takes up to three times its size while it grows.
+  limits: tasks.Limits { cpu: :per_slice(10s), memory: 3 * max_backlog_size + (1 << 20) },
   files_per_connection: 0,
+  // This leaves out a backlog, which the listener stops taking in if memory is short.
   memory_per_connection: 256 << 10,
 }
 
@@ -122,13 +128,13 @@ fn send_markers(
 // Every reply goes through here, so that `sent` is what the connection was really given.
 fn send(edit connection: listener.Connection, bytes: [u8], edit sent: Sent) {
   claim sent == old sent + bytes
-  claim before listener.Connection.send(_, given) { given == bytes }
-  claim listener.Connection.send.calls.size == 1
-  claim fails == (listener.Connection.send failed _)
-  claim never uses network except [listener.Connection.send]
+  claim before listener.Connection.send_while_reading(_, given, _) { given == bytes }
+  claim listener.Connection.send_while_reading.calls.size == 1
+  claim fails == (listener.Connection.send_while_reading failed _)
+  claim never uses network except [listener.Connection.send_while_reading]
 
   sent = proof_only(sent + bytes)
-  connection.send(bytes)
+  connection.send_while_reading(bytes, max_backlog_size)
 }
 
 // The listener calls this whenever a connection ends, unless handle_connection returned normally.

@@ -255,6 +255,14 @@ test "on a full server, a connection that has never asked for anything gives way
 // Its reply is about 190 KB, which is more than the network holds for a machine that doesn't read.
 const long_wire = Wire { label: "REEL", length: 200_000, pitch: 18 }
 
+// The first reply has to wait at once, so all the other requests pile up behind it.
+test "a planner may write 8 MiB of requests before it reads" {
+  wires = [long_wire] + List.filled_by(8191, i => Wire { label: "W{i}", length: 35, pitch: 400 })
+  job = wires.map(wire => wire.request().pad_start(1024)).join("")
+  expect job.size == 8 << 20
+  expect_replies(write_then_read(job), wires)
+}
+
 // A machine that asks for the long wire, and reads nothing until a pause is over.
 fn pausing_machine(name: Str, pause_ms: Int) -> Client {
   machine(name, [
@@ -291,8 +299,7 @@ test "a shutdown lets a reply finish if its machine reads it soon, and otherwise
   expect_cut_off(outcomes.get("stuck") else Outcome {}, paused.text)
 }
 
-// The lengths put the stall at different places, including in output that the listener has held
-// back until the next read, when the connection already counts as idle.
+// The lengths put the stall at different places.
 test "a shutdown answers the requests that have arrived, but not half of one"
     with Signal = FakeSignal { at_ms: 1000 } {
   wires = [

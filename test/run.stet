@@ -1,5 +1,5 @@
-// Tries the built server on real sockets: the largest reply, many machines at once, and a shutdown
-// in the middle of a reply.
+// Tries the built server on real sockets: the largest reply, the largest job that's written before
+// any reading, many machines at once, and a shutdown in the middle of a reply.
 //
 // It runs in an empty folder, with the program's path in PROGRAM and a free port in PORT.
 import conns { Conns }
@@ -47,6 +47,21 @@ fn try_the_largest_reply(port: net.Port) {
   if replies.any(reply => reply != expected) { panic("a wrong reply for the longest wire") }
 }
 
+// Writes 8 MiB of requests, and only then reads their replies.
+fn try_the_largest_backlog(port: net.Port) {
+  request = "MARK W101 1000 400\n"
+  reply = "OK 4 18.0\n34.0 W101 F8D19\n344.7 W101 F8D19\n655.4 W101 F8D19\n966.0 W101 F8D19\n"
+  count = (8 << 20) / request.size
+
+  planner = net.connect("127.0.0.1", port)
+  if Net.write(planner, request.repeat(count)) is not :sent { panic("couldn't write the job") }
+  Net.shutdown(planner)
+
+  var received = List<u8>()
+  while Net.read(planner, edit received, 1 << 20) is :ok(_) {}
+  if received.utf8_lossy() != reply.repeat(count) { panic("a wrong reply to the largest job") }
+}
+
 // Each machine has a length of its own, so a reply that went to another would be noticed.
 fn try_many_machines(port: net.Port) {
   replies = exchange(port, List.filled_by(200, id => "MARK W101 {200 + id} 400\n".repeat(500)))
@@ -77,6 +92,7 @@ fn main() {
   if Exec.stream(server, :output)?.next() is none { panic("the server didn't start") }
 
   try_the_largest_reply(port)
+  try_the_largest_backlog(port)
   try_many_machines(port)
 
   // This connection stays open until main ends, so the server has to give up on it.
