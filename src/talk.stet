@@ -5,6 +5,7 @@ import server/listener
 import ./check_code { ShopKey }
 import ./layout { Layout }
 import ./marker { Marker }
+import ./outgoing { Sent, max_backlog_size, send }
 import ./protocol { Request }
 import ./reply_spec
 
@@ -12,10 +13,6 @@ const max_line_size = 1024
 
 // A long reply is sent in pieces of about this size, so a client that reads slowly holds little.
 const piece_size = 16 << 10
-
-// A client may write this much before it reads any reply. Unless its requests are taken in while a
-// reply waits to be sent, each side would wait for the other.
-const max_backlog_size = 8 << 20
 
 pub const options: listener.Options = listener.Options {
   shutdown_timeout: 4s,
@@ -25,9 +22,6 @@ pub const options: listener.Options = listener.Options {
   // This leaves out a backlog, which the listener stops taking in if memory is short.
   memory_per_connection: 256 << 10,
 }
-
-// What has been sent in reply to one line. Only proofs keep it.
-type Sent = ProofOnly<List<u8>>
 
 type Next = read_on | close
 
@@ -59,7 +53,7 @@ pub fn handle_connection(edit connection: listener.Connection, key: ShopKey) {
   loop {
     connection.mark_idle()  // A shutdown doesn't wait for a connection that is between requests.
     line = connection.read_line(max_line_size)
-    var sent: Sent = proof_only([])
+    var sent = Sent.new()
     if respond(edit connection, line, key, edit sent) is :close { return }
   }
 }
@@ -71,13 +65,16 @@ fn respond(
   edit sent: Sent,
 ) -> Next {
   // What's sent is the reply to this line, all of it and nothing more, unless a send fails.
-  claim if succeeds { sent == old sent + reply_spec.reply(line, key) }
+  claim if succeeds { sent.bytes == old sent.bytes + reply_spec.reply(line, key) }
   claim if succeeds {
     (result is :close) == (protocol.parse_request(line) fails :unknown_command)
   }
 
   claim fails == (send failed _)
   claim never uses network except [send]
+
+  // Nothing is sent off the record.
+  claim Sent.new never called
 
   request = protocol.parse_request(line) catch problem {
     send(edit connection, protocol.bad_request_line(problem), edit sent)
@@ -107,12 +104,13 @@ fn send_markers(
 ) {
   // However the reply is cut into pieces, it has every position once, in order.
   claim if succeeds {
-    sent == old sent + reply_spec.markers(places, printed, places.count)
+    sent.bytes == old sent.bytes + reply_spec.markers(places, printed, places.count)
   }
 
   var piece = protocol.header_line(places.count, printed)
   for index in 0..places.count {
-    invariant sent + piece.bytes == old sent + reply_spec.markers(places, printed, index)
+    invariant sent.bytes + piece.bytes
+      == old sent.bytes + reply_spec.markers(places, printed, index)
 
     if piece.size >= piece_size {
       send(edit connection, piece, edit sent)
@@ -123,18 +121,6 @@ fn send_markers(
   }
 
   send(edit connection, piece, edit sent)
-}
-
-// Every reply goes through here, so that `sent` is what the connection was really given.
-fn send(edit connection: listener.Connection, bytes: [u8], edit sent: Sent) {
-  claim sent == old sent + bytes
-  claim before listener.Connection.send_while_reading(_, given, _) { given == bytes }
-  claim listener.Connection.send_while_reading.calls.size == 1
-  claim fails == (listener.Connection.send_while_reading failed _)
-  claim never uses network except [listener.Connection.send_while_reading]
-
-  sent = proof_only(sent + bytes)
-  connection.send_while_reading(bytes, max_backlog_size)
 }
 
 // The listener calls this whenever a connection ends, unless handle_connection returned normally.
