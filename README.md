@@ -17,9 +17,13 @@ A request is one line, ending in LF or CR LF:
     MARK LABEL LENGTH PITCH
 
 The label is 1 to 24 printable ASCII characters, with no spaces. The length and the pitch are whole
-millimeters, from 1 to 1000000. A client may send many requests without waiting, and the replies come
-in the same order. It may write 8 MiB of requests, which is over 170,000 wires, before it reads any
-reply. With a larger job, or a server that's short of memory, it has to read while it writes.
+millimeters, from 1 to 1000000, written in digits alone, and leading zeros are allowed. Any run of
+spaces, tabs, CRs or form feeds separates two words, and is ignored at either end of the line.
+
+A client may send many requests without waiting, and the replies come in the same order. It may write
+8 MiB of requests, which is over 170,000 wires, before it reads any reply. With a larger job, or a
+server that's short of memory, it has to read while it writes. It should read the replies promptly: a
+machine that reads only as fast as it cuts may be taken for stalled, so it should ask a wire at a time.
 
 The reply is `OK COUNT WIDTH`, and then `COUNT` lines of `CENTER TEXT`. `WIDTH` is how much of the
 wire each marker covers, and `CENTER` is the distance from the start of the wire to the marker's
@@ -46,7 +50,7 @@ An error is one line, `ERR CODE MESSAGE`.
 | `pitch_too_small` | Markers at this pitch would overlap | stays open |
 | `bad_label`, `bad_length`, `bad_pitch` | That field isn't as described above | stays open |
 | `bad_fields` | `MARK` isn't followed by exactly three fields | stays open |
-| `unknown_command` | The line doesn't begin with `MARK`, or is blank | closes |
+| `unknown_command` | The line's first word isn't `MARK`, or it's blank | closes |
 | `line_too_long` | The line is over 1024 bytes | closes |
 | `busy` | The server has no room for another client | closes |
 
