@@ -54,6 +54,16 @@ An error is one line, `ERR CODE MESSAGE`.
 | `line_too_long` | The line is over 1024 bytes | closes |
 | `busy` | The server has no room for another client | closes |
 
+## Short wires
+A wire is too short for two markers, and gets exactly one, centered, whatever the pitch, when both of
+these are true:
+- Two markers side by side would leave less than 25 mm bare at each end.
+- One centered marker lies wholly within 75 mm of both ends.
+
+So `W101` gets one marker up to 85 mm, and two from 86 mm. The 75 mm comes first, so a long label on
+a wire of just over 100 mm still gets two markers with little bare. With 24 characters, a wire of
+101 mm has only 0.5 mm bare at each end.
+
 ## The check code
 A scanner that has the key can work out the code. Take the SipHash-2-4 of the label's bytes under the
 key's 16 bytes, as a 64-bit number. Write its low 25 bits as five digits of Crockford's base 32
@@ -64,14 +74,16 @@ key's 16 bytes, as a 64-bit number. Write its low 25 bits as five digits of Croc
 **The layout,** for every length, pitch and marker width that the server accepts:
 - The whole first marker is within 75 mm of the start, and the whole last one within 75 mm of the end.
 - The centers of consecutive markers are never farther apart than the pitch.
-- A wire that's too short for two markers side by side gets exactly one, centered. Any other gets at
-  least two, and no more than these rules need.
+- A wire that's too short for two markers, as defined above, gets exactly one, centered. Any other
+  gets at least two, and no more than these rules need.
+- An end has less than 25 mm bare only if one centered marker would leave less than that too, or
+  wouldn't be within 75 mm of both ends.
 - Every marker lies wholly on the wire, and none overlaps another.
 - Markers are evenly spaced, to within 0.1 mm, and both ends are equally bare. With two markers or
   more, each end has 25 mm bare. It has more only if the markers are already a full pitch apart, and
   less only if they already touch.
-- A layout is refused exactly when the wire is shorter than a marker, or when it has room for two
-  and the pitch is less than a marker's width. The error says which.
+- A layout is refused exactly when the wire is shorter than a marker, or when it isn't too short
+  for two and the pitch is less than a marker's width. The error says which.
 
 **The marker and the key:**
 - A marker's text is the label, a space and that label's check code. Its width is 1.6 mm for each

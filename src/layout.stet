@@ -16,8 +16,8 @@ const preferred_margin = 25 * tenths_per_mm
 // A wire's length, or a pitch.
 pub type Distance = Int where 0 < it <= max_distance and it % 2 == 0
 
-// How much of the wire one marker covers. On a wire that's just too short for two, a marker that's
-// wider than 50 mm would reach out of the end zones.
+// How much of the wire one marker covers. On a wire where two just fail to fit side by side, a
+// marker that's wider than 50 mm would reach out of the end zones.
 pub type Width = Int where 0 < it <= 50 * tenths_per_mm and it % 2 == 0
 
 pub type Refusal = wire_too_short | pitch_too_small
@@ -55,6 +55,12 @@ pub proof fn is_evenly_spaced(layout: Layout, i: Int, j: Int) {
   claim layout.step_to(i) - layout.step_to(j) <= 1
 }
 
+// Two markers side by side would leave under 25 mm bare at each end, and one in the middle lies
+// wholly within 75 mm of both ends.
+spec fn is_too_short_for_two(length: Int, width: Int) -> Bool {
+  length - 2 * width < 2 * 250 and length / 2 + width / 2 <= 750
+}
+
 // Places as few markers as the rules allow, and leaves both ends of the wire equally bare.
 pub fn lay_out(length: Distance, pitch: Distance, width: Width) -> Layout {
   // The claims spell out the 75 mm and the 25 mm, so that a slip in a constant can't change them
@@ -62,12 +68,12 @@ pub fn lay_out(length: Distance, pitch: Distance, width: Width) -> Layout {
 
   // A wire is refused only if a marker would have to hang off it, or overlap the next, and the
   // refusal says which.
-  claim fails == (length < width or (length >= 2 * width and pitch < width))
+  claim fails == (length < width or (not is_too_short_for_two(length, width) and pitch < width))
   claim (fails :wire_too_short) == (length < width)
 
   // A wire that's too short for two markers gets exactly one, centered. Any other gets more.
   claim if succeeds {
-    if length < 2 * width {
+    if is_too_short_for_two(length, width) {
       result.count == 1 and 2 * result.center(0) == length
     } else {
       result.count >= 2
@@ -111,8 +117,18 @@ pub fn lay_out(length: Distance, pitch: Distance, width: Width) -> Layout {
     every i in 1..result.count { result.step_to(i) == width }
   }
 
+  // Stripping 25 mm from each end spoils no marker on a wire where one alone would have been safe,
+  // unless that one would have been too far from the ends.
+  claim if succeeds and result.center(0) - width / 2 < 250 {
+    (length - width) / 2 < 250 or (length + width) / 2 > 750
+  }
+
   if length < width { fail Refusal.wire_too_short }
-  if length < 2 * width { return Layout { count: 1, first: length / 2 } }
+
+  two_crowd_the_ends = length < 2 * (width + preferred_margin)
+  one_serves_both_ends = length + width <= 2 * end_zone
+  if two_crowd_the_ends and one_serves_both_ends { return Layout { count: 1, first: length / 2 } }
+
   if pitch < width { fail Refusal.pitch_too_small }
 
   // A span runs from the center of the first marker to the center of the last.

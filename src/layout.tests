@@ -11,8 +11,16 @@ test "a wire that's shorter than its marker is refused" {
 }
 
 test "a wire that's too short for two markers gets one in the middle, whatever the pitch" {
-  expect centers(390, each(10, 200, 3000), 200) == [195]
-  expect centers(400, 3000, 200) == [100, 300]
+  pitch = each(10, 200, 3000)
+  expect centers(390, pitch, 200) == [195]
+  expect centers(400, pitch, 200) == [200]
+  expect centers(890, pitch, 200) == [445]
+}
+
+test "a wire gets two markers once they leave 25 mm bare, or one can't be near both ends" {
+  expect centers(900, 3000, 200) == [350, 550]
+  expect centers(1100, 3000, 400) == [550]
+  expect centers(1110, 3000, 400) == [355, 755]
 }
 
 test "a pitch that would make markers overlap is refused" {

@@ -22,9 +22,36 @@ test "a reply has the position and the text of each marker" {
   })
 }
 
+test "a wire gets one marker until two leave 25 mm bare, whatever the pitch" {
+  (request, reply) = each(
+    ("MARK 2W101A22N 60 300", "OK 1 26.0\n30.0 2W101A22N M2480\n"),
+    ("MARK W101 36 400", "OK 1 18.0\n18.0 W101 F8D19\n"),
+    ("MARK W101 85 400", "OK 1 18.0\n42.5 W101 F8D19\n"),
+    ("MARK W101 85 10", "OK 1 18.0\n42.5 W101 F8D19\n"),
+    ("MARK W101 86 400", "OK 2 18.0\n34.0 W101 F8D19\n52.0 W101 F8D19\n"),
+  )
+  with_server(() => { expect send("a", "{request}\n") == reply })
+}
+
+test "a long label gets two markers as soon as one wouldn't be within 75 mm of both ends" {
+  with_server(() => {
+    label = "ABCDEFGHIJKLMNOPQRST"
+    expect send("a", "MARK {label} 106 400\n") == "OK 1 43.6\n53.0 {label} XRKZT\n"
+    expect send("a", "MARK {label} 107 400\n")
+      == "OK 2 43.6\n31.7 {label} XRKZT\n75.3 {label} XRKZT\n"
+
+    longest = "ABCDEFGHIJKLMNOPQRSTUVWX"
+    expect send("a", "MARK {longest} 100 400\n") == "OK 1 50.0\n50.0 {longest} JGD5R\n"
+    expect send("a", "MARK {longest} 101 400\n")
+      == "OK 2 50.0\n25.5 {longest} JGD5R\n75.5 {longest} JGD5R\n"
+  })
+}
+
 test "a refused wire gets one line, and the connection goes on" {
   (request, reply) = each(
     ("MARK W101 17 400", "ERR wire_too_short the marker is 18.0 mm wide"),
+    ("MARK W101 86 10", "ERR pitch_too_small the marker is 18.0 mm wide"),
+    ("MARK W101 100 10", "ERR pitch_too_small the marker is 18.0 mm wide"),
     ("MARK W101 900 17", "ERR pitch_too_small the marker is 18.0 mm wide"),
     ("MARK W101 900", "ERR bad_fields expected MARK LABEL LENGTH PITCH"),
     ("MARK Wé 900 400", "ERR bad_label a label is 1 to 24 printable ASCII characters"),

@@ -94,13 +94,15 @@ fn expect_reply(lines: [Str], wire: Wire) -> Int {
   width = 16 * text.size + 20
   length = wire.length * 10
   pitch = wire.pitch * 10
-  has_room_for_two = length >= 2 * width
+  bare_beside_two = (length - 2 * width) / 2
+  far_edge_of_one = length / 2 + width / 2
+  gets_one = bare_beside_two < 250 and far_edge_of_one <= 750
 
   ["OK", count_word, width_word] = lines[0].words().list() else {
     if length < width {
       expect lines[0].starts_with("ERR wire_too_short ")
     } else {
-      expect lines[0].starts_with("ERR pitch_too_small ") and has_room_for_two and pitch < width
+      expect lines[0].starts_with("ERR pitch_too_small ") and not gets_one and pitch < width
     }
 
     return 1
@@ -114,7 +116,7 @@ fn expect_reply(lines: [Str], wire: Wire) -> Int {
     tenths(center)
   })
 
-  if has_room_for_two { expect count >= 2 } else { expect centers == [length / 2] }
+  if gets_one { expect centers == [length / 2] } else { expect count >= 2 }
   expect centers.all(center => width / 2 <= center <= length - width / 2)
   expect centers[0] + width / 2 <= 750
   expect centers[count - 1] - width / 2 >= length - 750
