@@ -1,7 +1,10 @@
 # Notes
 
 ## Open questions about the spec
-None.
+- **On a full server, does a paused machine keep its place?** The ticket keeps a full server as it
+  was, and also lets any machine pause for an hour. We keep the place of one that has sent a request,
+  even if it pauses in the middle of its next line. So one that trickles out a line no longer gives
+  way after 60 s, but after an hour. One that has sent no request yet still gives way, as before.
 
 ## Rules that must always hold
 1. I find a whole marker within 75 mm of each end of every wire.

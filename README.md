@@ -22,8 +22,10 @@ spaces, tabs, CRs or form feeds separates two words, and is ignored at either en
 
 A client may send many requests without waiting, and the replies come in the same order. It may write
 8 MiB of requests, which is over 170,000 wires, before it reads any reply. With a larger job, or a
-server that's short of memory, it has to read while it writes. It should read the replies promptly: a
-machine that reads only as fast as it cuts may be taken for stalled, so it should ask a wire at a time.
+server that's short of memory, it has to read while it writes.
+
+A machine may pause, and may read its replies as it cuts. Its connection is closed when it has been
+silent for an hour, or has read none of a waiting reply for an hour.
 
 The reply is `OK COUNT WIDTH`, and then `COUNT` lines of `CENTER TEXT`. `WIDTH` is how much of the
 wire each marker covers, and `CENTER` is the distance from the start of the wire to the marker's
@@ -115,7 +117,8 @@ that it's given to send.
 - Serving many machines at once, including ones that stall or vanish, and that a reply which is cut
   off is right as far as it goes.
 - That a client can write 8 MiB of requests before it reads.
-- Closing a connection that's silent for 60 s, or that reads none of a reply for 60 s.
+- That a machine which pauses for less than an hour, or reads slowly, gets every reply.
+- Closing a connection that's silent for an hour, or that reads none of a reply for an hour.
 - A shutdown, including one in the middle of a reply.
 - That the key's hex digits aren't logged.
 - That the check codes match those of a separate implementation of SipHash.

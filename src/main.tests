@@ -149,10 +149,23 @@ test "a connection that begins as HTTP is closed with no message" {
   })
 }
 
-test "a connection that's silent for a minute is closed with no message" {
+test "a machine that's silent for 59 minutes carries on, even in the middle of a line" {
+  (first_part, rest) = each(("", "MARK W101 20 90\n"), ("MARK W101 2", "0 90\n"))
   with_server(() => {
-    expect send("a", "MARK W101 35 400\n").starts_with("OK 1 ")
-    wait(55s)
+    expect send("a", "MARK W101 35 400\n") == "OK 1 18.0\n17.5 W101 F8D19\n"
+    for _ in 0..2 {
+      expect send("a", first_part) == ""
+      wait(59m)
+      expect send("a", rest) == "OK 1 18.0\n10.0 W101 F8D19\n"
+    }
+  })
+}
+
+test "a connection that's silent for an hour is closed with no message" {
+  unfinished_line = each("", "MARK W101 2")
+  with_server(() => {
+    expect send("a", "MARK W101 35 400\n{unfinished_line}").starts_with("OK 1 ")
+    wait(1h - 5s)
     expect not write_bytes("a", "", 1s).is_closed()
 
     reply = write_bytes("a", "", 10s)

@@ -14,7 +14,12 @@ const max_line_size = 1024
 // A long reply is sent in pieces of about this size, so a client that reads slowly holds little.
 const piece_size = 16 << 10
 
+// How long a machine may be silent, or leave a reply unread, such as for a change of reel.
+const max_pause = 1h
+
 pub const options: listener.Options = listener.Options {
+  idle_timeout: max_pause,
+  write_timeout: max_pause,
   shutdown_timeout: 4s,
   // A backlog takes up to three times its size while it grows.
   limits: tasks.Limits { cpu: :per_slice(10s), memory: 3 * max_backlog_size + (1 << 20) },

@@ -239,6 +239,27 @@ test "a full server tells a new machine that it's busy, and serves one once ther
   expect outcomes.get("let in") == Outcome { text: short_reply }
 }
 
+// Without this, a test's server gets SIGTERM after 100 s.
+const no_shutdown = FakeSignal { at_ms: 24h.ms() }
+
+test "on a full server, a machine that pauses keeps its place" with Signal = no_shutdown {
+  cut_at = each(0, 9)
+  outcomes = observe(
+    [
+      machine("paused", [
+        test_peers.send(0, short_request + short_request[..cut_at]),
+        test_peers.send(59m.ms(), short_request[cut_at..]),
+      ]),
+      machine("turned away", [test_peers.send(0, short_request)], connects_at_ms: 58m.ms()),
+    ],
+    1h,
+    listener.Options { ..options, max_connections: 1 },
+  )
+
+  expect outcomes.get("paused") == Outcome { text: short_reply.repeat(2) }
+  expect outcomes.get("turned away")?.text == busy_line
+}
+
 test "on a full server, a connection that has never asked for anything gives way" {
   outcomes = observe(
     [
@@ -280,14 +301,35 @@ fn expect_cut_off(outcome: Outcome, whole_reply: Str) {
   expect whole_reply.starts_with(outcome.text) and outcome.text.size < whole_reply.size
 }
 
-test "a machine that reads none of a reply for a minute is cut off, and no sooner" {
-  outcomes =
-    observe([pausing_machine("paused", 59_000), pausing_machine("stuck", 62_000)], 65s, options)
+test "a machine that reads none of a reply for an hour is cut off, and no sooner"
+    with Signal = no_shutdown {
+  machines = [pausing_machine("paused", 1h.ms() - 1000), pausing_machine("stuck", 1h.ms() + 2000)]
+  outcomes = observe(machines, 61m, options)
 
   paused = outcomes.get("paused") else Outcome {}
   expect_replies(paused.text, [long_wire])
   expect paused.end is none
   expect_cut_off(outcomes.get("stuck") else Outcome {}, paused.text)
+}
+
+// Its replies are about 540 KB in all.
+fn harness_job() -> List<Wire> {
+  List.filled_by(500, i => Wire { label: "2W{100 + i}A22N-WHT", length: 3000, pitch: 75 })
+}
+
+test "a machine that pauses for 59 minutes, or reads as it cuts, gets every reply"
+    with Signal = no_shutdown {
+  wires = harness_job()
+  pause = each(0s, 59m)
+  steps = [
+    Step { action: :limit_reads(0, 1000) },
+    test_peers.send(0, wires.map(wire => wire.request()).join("")),
+    Step { after_ms: pause.ms(), action: :limit_reads(each(1000, 1 << 20), 1000) },
+  ]
+
+  cutter = observe([machine("cutter", steps)], pause + 10m, options).get("cutter") else Outcome {}
+  expect_replies(cutter.text, wires)
+  expect cutter.end is none
 }
 
 test "a shutdown lets a reply finish if its machine reads it soon, and otherwise cuts it off"
