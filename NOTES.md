@@ -34,6 +34,13 @@
 - A connection that's silent for an hour is closed with no message. So is one that reads none of a
   waiting reply for an hour. The server sees reading only in steps of up to about 360 KB, so with
   more than that waiting, a machine that reads under 100 bytes a second may be cut off too.
+- Reading doesn't break a silence. The hour starts once the last reply is on its way, when the
+  network may still hold about 400 KB of replies.
+- A connection that ends by an hour's silence, by an error that closes it, or because the machine
+  closed its sending side, still gets the replies that are on their way. It keeps its place until
+  they've arrived, or for a further hour in which none of them does.
+- A pause needs the machine to stay on the network. An idle one that's switched off or unplugged is
+  dropped within about 200 s.
 - A shutdown answers the requests that have fully arrived, and takes at most 4 s. A machine that
   hasn't read its replies by then has its connection reset, maybe in the middle of a line.
 - There's no sign-in, so anyone who can reach the port can get the check code of any label, or hold

@@ -25,7 +25,8 @@ A client may send many requests without waiting, and the replies come in the sam
 server that's short of memory, it has to read while it writes.
 
 A machine may pause, and may read its replies as it cuts. Its connection is closed when it has been
-silent for an hour, or has read none of a waiting reply for an hour.
+silent for an hour, or has read none of a waiting reply for an hour. It may also close its
+sending side at the end of a job, and still take that long over the replies.
 
 The reply is `OK COUNT WIDTH`, and then `COUNT` lines of `CENTER TEXT`. `WIDTH` is how much of the
 wire each marker covers, and `CENTER` is the distance from the start of the wire to the marker's
@@ -118,10 +119,12 @@ that it's given to send.
   off is right as far as it goes.
 - That a client can write 8 MiB of requests before it reads.
 - That a machine which pauses for less than an hour, or reads slowly, gets every reply.
+- That a finished connection is kept until its last replies have arrived.
 - Closing a connection that's silent for an hour, or that reads none of a reply for an hour.
 - A shutdown, including one in the middle of a reply.
 - That the key's hex digits aren't logged.
 - That the check codes match those of a separate implementation of SipHash.
 
 test/run.stet tries the built server with the largest reply, with a job of 8 MiB, with 200 machines,
-and with a shutdown while a machine has stopped reading.
+and with a shutdown while machines have stopped reading. slow/pause.stet tries it with machines that
+end a job and then pause for eight minutes. The tests of a whole hour use a simulated clock.

@@ -38,7 +38,7 @@ fn main() {
     address.port,
     talk.options,
     port => Console.line("listening on {address.line_with_port(port)}"),
-    connection => talk.handle_connection(edit connection, key),
+    connection => talk.serve_machine(edit connection, key),
     talk.send_goodbye,
   )
   if not has_listened { tasks.quit(1) }

@@ -3,6 +3,7 @@ import net
 import tasks
 import server/listener
 import ./check_code { ShopKey }
+import ./delivery
 import ./layout { Layout }
 import ./marker { Marker }
 import ./outgoing { Sent, max_backlog_size, send }
@@ -30,7 +31,25 @@ pub const options: listener.Options = listener.Options {
 
 type Next = read_on | close
 
-pub fn handle_connection(edit connection: listener.Connection, key: ShopKey) {
+// Answers a machine's requests, and then sees that the last replies reach it.
+pub fn serve_machine(edit connection: listener.Connection, key: ShopKey) {
+  handle_connection(edit connection, key) catch reason {
+    if reason is :too_long {
+      line = protocol.error_line("line_too_long", "a line is at most {max_line_size} bytes")
+      var sent = Sent.new()
+      send(edit connection, line, edit sent)
+      connection.mark_idle()
+    }
+
+    if reason is :closed | :idle | :too_long { delivery.finish(connection.socket, max_pause) }
+    fail reason
+  }
+
+  connection.mark_idle()
+  delivery.finish(connection.socket, max_pause)
+}
+
+fn handle_connection(edit connection: listener.Connection, key: ShopKey) {
   // Each line is answered once, before the next is read.
   claim before respond(_, line, _, _) {
     respond.calls.size + 1 == listener.Connection.read_line.calls.size
@@ -128,12 +147,11 @@ fn send_markers(
   send(edit connection, piece, edit sent)
 }
 
-// The listener calls this whenever a connection ends, unless handle_connection returned normally.
+// The listener calls this whenever a connection ends, unless serve_machine returned normally.
 pub fn send_goodbye(socket: net.Conn, reason: listener.EndReason) {
   line = match reason {
     :full => protocol.error_line("busy", "the server is full, so try again later")
-    :too_long => protocol.error_line("line_too_long", "a line is at most {max_line_size} bytes")
-    :draining | :idle | :stopped(_) | :closed | :aborted => return
+    :too_long | :draining | :idle | :stopped(_) | :closed | :aborted => return
   }
 
   _ = Net.write(socket, line)

@@ -24,7 +24,7 @@ fn serve(settings: listener.Options) -> Bool {
     port,
     settings,
     _ => {},
-    connection => handle_connection(edit connection, key),
+    connection => serve_machine(edit connection, key),
     send_goodbye,
   )
 }
@@ -379,4 +379,114 @@ test "whatever fails, each machine gets only the start of its own replies" {
     expect_replies(replies, wires)
     expect replies.starts_with(under_faults.get(wires[0].label)?.text else "")
   }
+}
+
+// The simulated network never says that it holds any output, and delivers it even after a close. So
+// this says that the machine receives its last bytes at these times, and the tests look at how long
+// the connection keeps its place. slow/pause.stet tries real sockets.
+type LateDelivery { times: List<Duration>, resets_at: Duration, start: MonotonicTime }
+
+fn LateDelivery.new(times: [Duration], resets_at: Duration = forever) -> LateDelivery {
+  LateDelivery { times, resets_at, start: Clock.monotonic() }
+}
+
+LateDelivery is Net {
+  forward listen,
+    listen_as,
+    accept,
+    connect,
+    connect_public,
+    read,
+    write,
+    write_pieces,
+    write_counted,
+    read_some,
+    write_some,
+    wait_for_any,
+    wait_for_close,
+    bytes_written,
+    peer_key,
+    cancel_on_close,
+    shutdown,
+    cancel_holder,
+    close,
+    reset_on_close,
+    is_open,
+    keep_open,
+    attach_to_task
+
+  // Nor does it report a reset once both sides have shut down, as a real one with output left does.
+  fn peek(self, c: net.Conn) -> Net.peek {
+    if Clock.monotonic() - @start >= @resets_at { :broken } else { Net.peek(c) }
+  }
+
+  fn unacked_bytes(self, _c: net.Conn) -> Int {
+    @times.count(time => Clock.monotonic() - @start < time)
+  }
+}
+
+// Expects that a machine which asks for one wire, and then takes these steps, has the server's only
+// place until `time`. Returns what it received.
+fn expect_place_held(steps: [Step], time: Duration) -> Outcome {
+  ask = test_peers.send(0, short_request)
+  outcomes = observe(
+    [
+      machine("cutter", [ask] + steps),
+      machine("turned away", [ask], connects_at_ms: time.ms() - 10_000),
+      machine("let in", [ask], connects_at_ms: time.ms() + 10_000),
+    ],
+    time + 20s,
+    listener.Options { ..options, max_connections: 1 },
+  )
+
+  expect outcomes.get("turned away")?.text == busy_line
+  expect outcomes.get("let in")?.text == short_reply
+  outcomes.get("cutter") else Outcome {}
+}
+
+// The ways in which a job can end its connection, each with the error that it gets.
+fn each_ending() -> (Step, Text) {
+  each(
+    (Step { action: :shutdown }, ""),
+    (test_peers.send(0, "\n"), "ERR unknown_command expected MARK LABEL LENGTH PITCH\n"),
+    (test_peers.send(0, "x".repeat(2000)), "ERR line_too_long a line is at most 1024 bytes\n"),
+  )
+}
+
+test "a finished connection is kept until the machine has its last replies, through each pause"
+    with Signal = no_shutdown, Net = LateDelivery([59m, 118m]) {
+  (ending, error) = each_ending()
+  expect expect_place_held([ending], 118m) == Outcome { text: short_reply + error, end: :ended }
+}
+
+test "a finished connection is given up when the machine has received nothing for an hour"
+    with Signal = no_shutdown, Net = LateDelivery([10m, 24h]) {
+  _ = expect_place_held([each_ending().0], 70m)
+}
+
+test "a finished connection is given up as soon as the machine resets it"
+    with Signal = no_shutdown, Net = LateDelivery([24h], resets_at: 5m) {
+  _ = expect_place_held([each_ending().0, Step { after_ms: 5m.ms(), action: :reset }], 5m)
+}
+
+test "a machine that's still reading after an hour of silence gets its last replies"
+    with Signal = no_shutdown, Net = LateDelivery([40m, 80m]) {
+  expect expect_place_held([], 80m) == Outcome { text: short_reply, end: :ended }
+}
+
+test "a planner can write the rest of its job after a bad line, while replies wait for it"
+    with Net = LateDelivery([24h]) {
+  job = short_request + "\n" + short_request.repeat(50_000)
+  expect write_then_read(job)
+    == short_reply + "ERR unknown_command expected MARK LABEL LENGTH PITCH\n"
+}
+
+test "a shutdown doesn't wait long for a finished connection's last replies"
+    with Signal = FakeSignal { at_ms: 30m.ms() }, Net = LateDelivery([24h]) {
+  (ending, error) = each_ending()
+  start = Clock.monotonic()
+  outcomes = observe([machine("cutter", [test_peers.send(0, short_request), ending])], 1h, options)
+
+  expect outcomes.get("cutter") == Outcome { text: short_reply + error, end: :ended }
+  expect 30m <= Clock.monotonic() - start <= 30m + 4s
 }

@@ -82,6 +82,14 @@ fn stall_in_a_reply(port: net.Port) -> net.Conn {
   stalled
 }
 
+// Ends a job whose replies are too large to arrive unread, yet small enough for the system to hold.
+fn pause_after_a_job(port: net.Port) -> net.Conn {
+  paused = net.connect("127.0.0.1", port)
+  if Net.write(paused, "MARK A 200000 14\n") is not :sent { panic("couldn't ask") }
+  Net.shutdown(paused)
+  paused
+}
+
 fn main() {
   program = Env.get("PROGRAM") else panic("PROGRAM isn't set")
   port = settings.port("PORT") else panic("PORT isn't set")
@@ -95,7 +103,8 @@ fn main() {
   try_the_largest_backlog(port)
   try_many_machines(port)
 
-  // This connection stays open until main ends, so the server has to give up on it.
+  // These connections stay open until main ends, so the server has to give up on them.
+  _paused = pause_after_a_job(port)
   _stalled = stall_in_a_reply(port)
 
   // On Windows, :term is a kill.
