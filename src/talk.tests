@@ -459,6 +459,13 @@ test "a finished connection is kept until the machine has its last replies, thro
   expect expect_place_held([ending], 118m) == Outcome { text: short_reply + error, end: :ended }
 }
 
+// Otherwise one that reads to the end would wait until the server saw that it had everything.
+test "a machine is told at once that its connection is finished" with Net = LateDelivery([24h]) {
+  (ending, error) = each_ending()
+  outcomes = observe([machine("cutter", [test_peers.send(0, short_request), ending])], 1s, options)
+  expect outcomes.get("cutter") == Outcome { text: short_reply + error, end: :ended }
+}
+
 test "a finished connection is given up when the machine has received nothing for an hour"
     with Signal = no_shutdown, Net = LateDelivery([10m, 24h]) {
   _ = expect_place_held([each_ending().0], 70m)
