@@ -27,8 +27,8 @@
   that pitch is most likely a slip.
 - Markers are evenly spaced, to within 0.1 mm, and both ends of the wire are left equally bare.
 - On a wire with two markers or more, each end has 25 mm bare, for stripping and for a terminal. It
-  has more if the pitch requires that, since no marker is added just to keep the 25 mm. It has less,
-  or none, if the markers would otherwise overlap.
+  has more if the pitch requires that, since no marker is added just to keep the 25 mm. It has less
+  only if the markers would otherwise overlap.
 - Labels are case-sensitive, so `W101` and `w101` have different check codes.
 - A last request that has no newline isn't answered, since it may have been cut off.
 - A connection that's silent for an hour is closed with no message. So is one that reads none of a

@@ -117,8 +117,8 @@ pub fn lay_out(length: Distance, pitch: Distance, width: Width) -> Layout {
     every i in 1..result.count { result.step_to(i) == width }
   }
 
-  // Stripping 25 mm from each end spoils no marker on a wire where one alone would have been safe,
-  // unless that one would have been too far from the ends.
+  // Stripping 25 mm cuts into a marker only if it would also cut into a single centered one, or if
+  // that one would be too far from the ends.
   claim if succeeds and result.center(0) - width / 2 < 250 {
     (length - width) / 2 < 250 or (length + width) / 2 > 750
   }
