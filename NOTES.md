@@ -1,12 +1,10 @@
 # Notes
 
 ## Open questions about the spec
-- **On a full server, does a paused machine keep its place?** The ticket keeps a full server as it
-  was, and also lets any machine pause for an hour. We keep the place of one that has sent a request,
-  even if it pauses in the middle of its next line. So one that trickles out a line no longer gives
-  way after 60 s, but after an hour. One that has sent no request yet still gives way, as before.
+None.
 
 ## Rules that must always hold
+These hold with zones too.
 1. I find a whole marker within 75 mm of each end of every wire.
 2. Along a wire, the next marker is never farther away than the pitch that I asked for,
    from center to center.
@@ -20,15 +18,23 @@
    machines do.
 8. All that a reply tells me about the shop's key is the check code of the label that I asked for.
 9. A machine that pauses for less than an hour carries on where it left off, and loses no reply.
+10. No part of a marker is ever printed inside a zone that I named. It may touch a zone's edge.
 
 ## Other rules
 - A wire that gets two markers or more is refused if the pitch is less than a marker's width, even
   if one centered marker would be within 75 mm of both ends. So `MARK W101 100 10` is refused, since
   that pitch is most likely a slip.
-- Markers are evenly spaced, to within 0.1 mm, and both ends of the wire are left equally bare.
-- On a wire with two markers or more, each end has 25 mm bare, for stripping and for a terminal. It
-  has more if the pitch requires that, since no marker is added just to keep the 25 mm. It has less
-  only if the markers would otherwise overlap.
+- Unless a zone is in the way, markers are evenly spaced, to within 0.1 mm, and both ends of the wire
+  are left equally bare.
+- Unless a zone is in the way, a wire with two markers or more has 25 mm bare at each end, for
+  stripping and for a terminal. It has more if the pitch requires that, since no marker is added just
+  to keep the 25 mm. It has less only if the markers would otherwise overlap.
+- A request may end in `AVOID` and 1 to 16 zones. It gets the reply that it would get without them, if
+  that's a refusal or has no marker in a zone.
+- Otherwise a wire that's too short for two markers is refused with `no_room`. Any other gets the
+  layout with the fewest markers, then with 25 mm bare at the start, then with 25 mm bare at the end,
+  and then with each marker in turn nearest its evenly spaced place. A tie goes toward the start.
+- The longest wire, with any 16 zones, is answered within 2 s, and doesn't hold up other machines.
 - Labels are case-sensitive, so `W101` and `w101` have different check codes.
 - A last request that has no newline isn't answered, since it may have been cut off.
 - A connection that's silent for an hour is closed with no message. So is one that reads none of a
@@ -46,7 +52,8 @@
 - There's no sign-in, so anyone who can reach the port can get the check code of any label, or hold
   every connection. Listen only on the shop's own network.
 - On a full server, a connection that hasn't yet sent a request may be told `ERR busy` and closed,
-  to make room for a new one.
+  to make room for a new one. One that has sent a request keeps its place while it pauses, for up to
+  the hour, even in the middle of its next line.
 - While hundreds of machines take very long replies, a new connection may wait seconds for its first.
 - A connection that begins as HTTP is closed with no message.
 - Without a valid `SHOP_KEY`, the server doesn't start, and exits with 2. If it can't listen, it
