@@ -5,7 +5,7 @@
 
 pub const tenths_per_mm = 10
 pub const max_distance_mm = 1_000_000
-const max_distance = max_distance_mm * tenths_per_mm
+pub const max_distance = max_distance_mm * tenths_per_mm
 
 // The first and the last marker lie wholly within this distance of their ends of the wire.
 const end_zone = 75 * tenths_per_mm
