@@ -8,10 +8,10 @@ pub const max_distance_mm = 1_000_000
 pub const max_distance = max_distance_mm * tenths_per_mm
 
 // The first and the last marker lie wholly within this distance of their ends of the wire.
-const end_zone = 75 * tenths_per_mm
+pub const end_zone = 75 * tenths_per_mm
 
 // Where there's a choice, this much of each end is left bare, for stripping and for a terminal.
-const preferred_margin = 25 * tenths_per_mm
+pub const preferred_margin = 25 * tenths_per_mm
 
 // A wire's length, or a pitch.
 pub type Distance = Int where 0 < it <= max_distance and it % 2 == 0
@@ -39,6 +39,14 @@ pub fn Layout.center(self, index: Int) -> Int {
   require 0 <= index < @count
 
   @first + index * @step + min(index, @longer_steps)
+}
+
+// Returns `count` evenly spaced markers, from this layout's first center to its last.
+pub fn Layout.spread(self, count: Bounded) -> Layout {
+  require @count >= 1, count >= 2
+
+  span = @center(@count - 1) - @first
+  Layout { count, first: @first, step: span / (count - 1), longer_steps: span % (count - 1) }
 }
 
 // The distance to a marker's center from the center of the one before.

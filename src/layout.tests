@@ -39,3 +39,8 @@ test "a marker is added only when the others can't reach the end zones" {
   expect centers(4300, 3000, 200) == [650, 3650]
   expect centers(4310, 3000, 200) == [350, 2155, 3960]
 }
+
+test "more markers are spread between the same first and last centers, longer steps first" {
+  spread = lay_out(9000, 4000, 180).spread(4)
+  expect List.filled_by(spread.count, index => spread.center(index)) == [500, 3167, 5834, 8500]
+}
