@@ -20,7 +20,7 @@ pub type Distance = Int where 0 < it <= max_distance and it % 2 == 0
 // marker that's wider than 50 mm would reach out of the end zones.
 pub type Width = Int where 0 < it <= 50 * tenths_per_mm and it % 2 == 0
 
-pub type Refusal = wire_too_short | pitch_too_small
+pub type Refusal = wire_too_short | pitch_too_small | no_room
 
 // Evenly spaced markers. The first `longer_steps` steps take up the remainder, a tenth each.
 // A long wire has thousands of markers, so their positions are worked out as they're needed.
@@ -78,6 +78,7 @@ pub fn lay_out(length: Distance, pitch: Distance, width: Width) -> Layout {
   // refusal says which.
   claim fails == (length < width or (not is_too_short_for_two(length, width) and pitch < width))
   claim (fails :wire_too_short) == (length < width)
+  claim never (fails :no_room)
 
   // A wire that's too short for two markers gets exactly one, centered. Any other gets more.
   claim if succeeds {

@@ -64,6 +64,7 @@ pub spec fn refusal(why: Refusal, width: Int) -> [u8] {
   start = match why {
     :wire_too_short => "ERR wire_too_short the marker is "
     :pitch_too_small => "ERR pitch_too_small the marker is "
+    :no_room => "ERR no_room the marker is "
   }
 
   start.bytes + millimeters(width) + " mm wide\n".bytes
