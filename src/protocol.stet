@@ -2,10 +2,17 @@
 import ./layout { Distance, max_distance_mm, tenths_per_mm }
 import ./marker { Label, Marker, max_label_size }
 import ./reply_spec
+import ./search { Wire, Zone }
 
-pub data Request { label: Label, length: Distance, pitch: Distance }
+const max_zones = 16
 
-pub type BadRequest = unknown_command | bad_fields | bad_label | bad_length | bad_pitch
+pub data Request { label: Label, length: Distance, pitch: Distance, zones: List<Zone> = [] }
+
+pub fn Request.wire(self, marker: Marker) -> Wire {
+  Wire { length: @length, pitch: @pitch, width: marker.width, zones: @zones }
+}
+
+pub type BadRequest = unknown_command | bad_fields | bad_label | bad_length | bad_pitch | bad_zone
 
 pub fn parse_request(line: [u8]) -> Request {
   spec words = line.word_list()
@@ -21,11 +28,19 @@ pub fn parse_request(line: [u8]) -> Request {
       and result.pitch == 10 * value_of_digits(words[3], 10)
   }
 
-  match line.words().list() {
-    ["MARK", label, length, pitch] => Request {
-      label: parse_label(label) else fail BadRequest.bad_label,
-      length: parse_distance(length) else fail BadRequest.bad_length,
-      pitch: parse_distance(pitch) else fail BadRequest.bad_pitch,
+  // It has a zone for each word after AVOID, and no others.
+  claim if succeeds {
+    result.zones.size == max(words.size - 5, 0)
+      and every i, zone in result.zones { spells_zone(words[5 + i], zone) }
+  }
+
+  fields = line.words().list()
+  match fields {
+    ["MARK", label, length, pitch] => parse_fields(label, length, pitch)
+    ["MARK", label, length, pitch, "AVOID", ..] => {
+      request = parse_fields(label, length, pitch)
+      zones = parse_zones(fields[5..], request.length) else fail BadRequest.bad_zone
+      Request { ..request, zones }
     }
     ["MARK", ..] => fail BadRequest.bad_fields
     else => fail BadRequest.unknown_command
@@ -36,10 +51,12 @@ pub fn parse_request(line: [u8]) -> Request {
 // type can't change it too.
 spec fn first_problem(words: [List<u8>]) -> BadRequest? {
   if words.size == 0 or words[0] != "MARK".bytes { return :unknown_command }
-  if words.size != 4 { return :bad_fields }
+  has_zones = words.size >= 5 and words[4] == "AVOID".bytes
+  if words.size != 4 and not has_zones { return :bad_fields }
   if not is_label(words[1]) { return :bad_label }
   if not is_distance(words[2]) { return :bad_length }
   if not is_distance(words[3]) { return :bad_pitch }
+  if has_zones and not are_zones(words[5..], value_of_digits(words[2], 10)) { return :bad_zone }
   none
 }
 
@@ -47,8 +64,38 @@ spec fn is_label(word: [u8]) -> Bool {
   1 <= word.size <= 24 and every c in word { '!' <= c <= '~' }
 }
 
+spec fn is_number(word: [u8]) -> Bool {
+  word.size >= 1 and every c in word { '0' <= c <= '9' }
+}
+
 spec fn is_distance(word: [u8]) -> Bool {
-  (every c in word { '0' <= c <= '9' }) and 1 <= value_of_digits(word, 10) <= 1_000_000
+  is_number(word) and 1 <= value_of_digits(word, 10) <= 1_000_000
+}
+
+spec fn are_zones(words: [List<u8>], length_mm: Int) -> Bool {
+  1 <= words.size <= 16 and every word in words { is_zone(word, length_mm) }
+}
+
+spec fn is_zone(word: [u8], length_mm: Int) -> Bool {
+  hyphen = word.find('-') else return false
+  (from, to) = (word[..hyphen], word[hyphen + 1..])
+  is_number(from)
+    and is_number(to)
+    and value_of_digits(from, 10) < value_of_digits(to, 10) <= length_mm
+}
+
+spec fn spells_zone(word: [u8], zone: Zone) -> Bool {
+  word.find('-') is some(hyphen)
+    and zone.from == 10 * value_of_digits(word[..hyphen], 10)
+    and zone.to == 10 * value_of_digits(word[hyphen + 1..], 10)
+}
+
+fn parse_fields(label: [u8], length: [u8], pitch: [u8]) -> Request {
+  Request {
+    label: parse_label(label) else fail BadRequest.bad_label,
+    length: parse_distance(length) else fail BadRequest.bad_length,
+    pitch: parse_distance(pitch) else fail BadRequest.bad_pitch,
+  }
 }
 
 fn parse_label(word: [u8]) -> Label? { Label.of(try word.utf8()) }
@@ -56,6 +103,23 @@ fn parse_label(word: [u8]) -> Label? { Label.of(try word.utf8()) }
 fn parse_distance(word: [u8]) -> Distance? {
   mm = try word.parse_digits(10)
   if 1 <= mm <= max_distance_mm { mm * tenths_per_mm } else { none }
+}
+
+fn parse_zones(words: [[u8]], length: Distance) -> List<Zone>? {
+  if words.is_empty() or words.size > max_zones { return none }
+
+  var zones = List<Zone>()
+  for word in words { zones.push(try parse_zone(word, length)) }
+  zones
+}
+
+fn parse_zone(word: [u8], length: Distance) -> Zone? {
+  (from_word, to_word) = word.cut('-')
+  from_mm = try from_word.parse_digits(10)
+  to_mm = try (try to_word).parse_digits(10)
+  if from_mm >= to_mm or to_mm > length / tenths_per_mm { return none }
+
+  Zone { from: from_mm * tenths_per_mm, to: to_mm * tenths_per_mm }
 }
 
 // The first line of a reply, which says how many marker lines follow.
@@ -84,6 +148,7 @@ pub fn bad_request_line(problem: BadRequest) -> Text {
     :bad_label => "a label is 1 to {max_label_size} printable ASCII characters"
     :bad_length => "a length is a whole number of mm from 1 to {max_distance_mm}"
     :bad_pitch => "a pitch is a whole number of mm from 1 to {max_distance_mm}"
+    :bad_zone => "expected 1 to {max_zones} zones FROM-TO, in whole mm on the wire"
   })
 }
 

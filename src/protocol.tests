@@ -26,3 +26,33 @@ test "a number that isn't a whole count of millimeters in range is rejected" {
   expect parse_request("MARK W1 {number} 300") fails :bad_length
   expect parse_request("MARK W1 900 {number}") fails :bad_pitch
 }
+
+test "zones are read as millimeters, in the order given" {
+  expect parse_request("MARK W1 900 300 AVOID 0850-0900\t0-1 0-1 ").zones
+    == [Zone { from: 8500, to: 9000 }, Zone { from: 0, to: 10 }, Zone { from: 0, to: 10 }]
+
+  expect parse_request("MARK W1 900 300 AVOID" + " 0-900".repeat(16)).zones.size == 16
+}
+
+test "one bad zone among good ones is rejected" {
+  zone = each(
+    "-",
+    "5-",
+    "-5",
+    "1-2-3",
+    "1--2",
+    "+1-2",
+    "1-+2",
+    "1 - 2",
+    "AVOID",
+    "0-901",
+    "1-99999999999999999999",
+  )
+  expect parse_request("MARK W1 900 300 AVOID 0-5 {zone} 7-9") fails :bad_zone
+}
+
+test "zones are only read after a fifth word that's exactly AVOID" {
+  expect parse_request(
+    each("MARK W1 900 300 0-5", "MARK W1 900 300 AVOID0-5", "MARK W1 900 AVOID 0-5")
+  ) fails :bad_fields
+}

@@ -2,20 +2,19 @@
 //
 // It shares no wording or formatting with protocol.stet, so that one slip can't change both.
 import ./check_code { ShopKey }
-import ./layout { Layout, Refusal }
+import ./layout { Refusal }
 import ./marker { Marker }
+import ./placement { Placement }
 import ./protocol { BadRequest }
 
-// The whole reply to a line. The claims on `parse_request`, `Marker.new` and `lay_out` say what
+// The whole reply to a line. The claims on `parse_request`, `Marker.new` and `place` say what
 // those give.
 pub spec fn reply(line: [u8], key: ShopKey) -> [u8] {
   request = protocol.parse_request(line) catch problem { return rejection(problem) }
   printed = Marker(request.label, key)
-  places = layout.lay_out(request.length, request.pitch, printed.width) catch why {
-    return refusal(why, printed.width)
-  }
+  places = placement.place(request.wire(printed)) catch why { return refusal(why, printed.width) }
 
-  markers(places, printed, places.count)
+  markers(places, printed, places.count())
 }
 
 // The key shows only through the check code of the label that was asked for. Two keys give a line
@@ -23,7 +22,7 @@ pub spec fn reply(line: [u8], key: ShopKey) -> [u8] {
 pub proof fn key_shows_only_in_the_code(line: [u8], key: ShopKey, other_key: ShopKey) {
   claim if reply(line, key) != reply(line, other_key) {
     protocol.parse_request(line) returns request
-      and layout.lay_out(request.length, request.pitch, Marker(request.label, key).width) succeeds
+      and placement.place(request.wire(Marker(request.label, key))) succeeds
       and key.code_for(request.label) != other_key.code_for(request.label)
   }
 }
@@ -53,10 +52,10 @@ pub spec fn marker_line(center: Int, text: [u8]) -> [u8] {
 }
 
 // The header, and then a line for each of the first `count` positions, in order.
-pub spec fn markers(places: Layout, printed: Marker, count: Int) -> [u8] {
-  require 0 <= count <= places.count
+pub spec fn markers(places: Placement, printed: Marker, count: Int) -> [u8] {
+  require 0 <= count <= places.count()
 
-  if count == 0 { return header_line(places.count, printed.width) }
+  if count == 0 { return header_line(places.count(), printed.width) }
   markers(places, printed, count - 1) + marker_line(places.center(count - 1), printed.text)
 }
 
@@ -77,5 +76,6 @@ pub spec fn rejection(problem: BadRequest) -> [u8] {
     :bad_label => "ERR bad_label a label is 1 to 24 printable ASCII characters\n"
     :bad_length => "ERR bad_length a length is a whole number of mm from 1 to 1000000\n"
     :bad_pitch => "ERR bad_pitch a pitch is a whole number of mm from 1 to 1000000\n"
+    :bad_zone => "ERR bad_zone expected 1 to 16 zones FROM-TO, in whole mm on the wire\n"
   }
 }

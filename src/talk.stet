@@ -4,9 +4,9 @@ import tasks
 import server/listener
 import ./check_code { ShopKey }
 import ./delivery
-import ./layout { Layout }
 import ./marker { Marker }
 import ./outgoing { Sent, max_backlog_size, send }
+import ./placement { Placement }
 import ./protocol { Request }
 import ./reply_spec
 
@@ -113,7 +113,7 @@ fn respond(
 
 fn answer(edit connection: listener.Connection, request: Request, key: ShopKey, edit sent: Sent) {
   printed = Marker(request.label, key)
-  places = layout.lay_out(request.length, request.pitch, printed.width) catch refusal {
+  places = placement.place(request.wire(printed)) catch refusal {
     return send(edit connection, protocol.refusal_line(refusal, printed), edit sent)
   }
 
@@ -122,17 +122,17 @@ fn answer(edit connection: listener.Connection, request: Request, key: ShopKey, 
 
 fn send_markers(
   edit connection: listener.Connection,
-  places: Layout,
+  places: Placement,
   printed: Marker,
   edit sent: Sent,
 ) {
   // However the reply is cut into pieces, it has every position once, in order.
   claim if succeeds {
-    sent.bytes == old sent.bytes + reply_spec.markers(places, printed, places.count)
+    sent.bytes == old sent.bytes + reply_spec.markers(places, printed, places.count())
   }
 
-  var piece = protocol.header_line(places.count, printed)
-  for index in 0..places.count {
+  var piece = protocol.header_line(places.count(), printed)
+  for index in 0..places.count() {
     invariant sent.bytes + piece.bytes
       == old sent.bytes + reply_spec.markers(places, printed, index)
 

@@ -164,6 +164,64 @@ test "any wire gets a right reply" (size: LabelSize, length: WireLength, pitch: 
   expect_replies(received.get("cutter") else "", [wire])
 }
 
+// The reply that has W101's markers at these centers.
+fn w101_at(centers: Str) -> Text {
+  lines = centers.words().map(center => "{center} W101 F8D19\n")
+  "OK {lines.size} 18.0\n" + lines.join("")
+}
+
+// Sends a request for W101 with each of these endings, on one connection that has to stay open.
+fn expect_w101_replies(cases: [(Str, Text)]) {
+  steps = cases.map(((fields, _)) => test_peers.send(1, "MARK W101 {fields}\n"))
+  expect observe([machine("planner", steps)], 10s, options).get("planner")
+    == Outcome { text: cases.map(((_, reply)) => copy reply).join("") }
+}
+
+test "markers give way to zones, and otherwise stay put" {
+  expect_w101_replies([
+    ("1000 400", w101_at("34.0 344.7 655.4 966.0")),
+    ("1000 400 AVOID 43-300", w101_at("34.0 344.7 655.4 966.0")),
+    ("1000 400 AVOID 970-1000 345-360 0-40 330-350", w101_at("49.0 321.0 655.4 961.0")),
+    ("1000 400 AVOID 35-55", w101_at("64.0 344.7 655.4 966.0")),
+    ("1000 400 AVOID 35-60", w101_at("26.0 344.7 655.4 966.0")),
+    ("600 300 AVOID 290-310", w101_at("34.0 281.0 566.0")),
+    ("900 400", w101_at("50.0 450.0 850.0")),
+    ("900 400 AVOID 400-500", w101_at("50.0 316.7 583.4 850.0")),
+    ("200 40 AVOID 80-102", w101_at("53.0 71.0 111.0 140.0")),
+  ])
+}
+
+test "a wire is refused as soon as its zones leave no room" {
+  no_room: Text = "ERR no_room the marker is 18.0 mm wide\n"
+  expect_w101_replies([
+    ("1000 400 AVOID 300-682", w101_at("34.0 291.0 691.0 966.0")),
+    ("1000 400 AVOID 300-683", no_room),
+    ("1000 400 AVOID 0-57", w101_at("66.0 344.7 655.4 966.0")),
+    ("1000 400 AVOID 0-58", no_room),
+    ("60 400 AVOID 0-21 39-60", w101_at("30.0")),
+    ("60 400 AVOID 0-22", no_room),
+    ("17 400 AVOID 0-5", "ERR wire_too_short the marker is 18.0 mm wide\n"),
+  ])
+}
+
+test "a bad zone is reported after a bad pitch, and before a wire that's too short" {
+  bad_zone: Text = "ERR bad_zone expected 1 to 16 zones FROM-TO, in whole mm on the wire\n"
+  seventeen_zones = "1000 400 AVOID" + " 0-5".repeat(17)
+  expect_w101_replies([
+    ("1000 400 AVOID", bad_zone),
+    ("1000 400 AVOID 50-50", bad_zone),
+    ("1000 400 AVOID 60-50", bad_zone),
+    ("1000 400 AVOID 990-1001", bad_zone),
+    ("1000 400 AVOID -5-10", bad_zone),
+    ("1000 400 AVOID 1.5-3", bad_zone),
+    ("1000 400 AVOID 40", bad_zone),
+    (seventeen_zones, bad_zone),
+    ("17 400 AVOID 0-18", bad_zone),
+    ("1000 0 AVOID 9", "ERR bad_pitch a pitch is a whole number of mm from 1 to 1000000\n"),
+    ("1000 400 avoid 0-40", "ERR bad_fields expected MARK LABEL LENGTH PITCH\n"),
+  ])
+}
+
 test "a request that arrives a byte at a time gets the same reply" {
   steps = "MARK W101 35 400\r\n".char_list().map(c => test_peers.send(100, "{c}"))
   expect run_machines([machine("slow", steps)]).get("slow") == "OK 1 18.0\n17.5 W101 F8D19\n"
