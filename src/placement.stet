@@ -3,7 +3,7 @@ import ./layout { Layout, Refusal }
 import ./search { Wire, Zone }
 
 // The plain layout, or the centers of markers that had to give way to zones.
-pub type Placement = plain(Layout) | moved(List<Int>)
+pub type Placement = plain(Layout) | moved(List<u32>)
 
 pub fn Placement.count(self) -> Int {
   match self {

@@ -32,7 +32,7 @@ pub fn without(spans: [Span], low: Int, high: Int) -> Positions {
 
 // Returns the position that's nearest to `aim`, or the lower one of two that tie.
 pub fn nearest(spans: [Span], aim: Int) -> Int? {
-  require 0 <= aim <= max_distance
+  require aim >= 0
 
   candidates = spans.map(span => aim.clamp(span.low, span.high))
   try candidates.min_by(position => ((position - aim).abs(), position))

@@ -72,6 +72,10 @@ fn model_centers(wire: Wire, plain: Layout) -> List<Int>? {
   none
 }
 
+fn found_centers(wire: Wire, plain: Layout) -> List<Int>? {
+  (try best_centers(wire, plain)).map(center => Int(center))
+}
+
 // Draws a wire of up to 450 mm. Half have a pitch close to the width, where there's least choice.
 fn draw_wire(edit rng: random.Rng) -> Wire {
   width = 132 + 16 * rng.below(24)
@@ -90,7 +94,7 @@ test "the search agrees with a model that tries every position" (seed: u64) {
   var rng = random.new(seed)
   wire = draw_wire(edit rng)
   plain = layout.lay_out(wire.length, wire.pitch, wire.width)
-  expect best_centers(wire, plain) == model_centers(wire, plain)
+  expect found_centers(wire, plain) == model_centers(wire, plain)
 }
 
 // Takes millimeters, for a marker that's 18 mm wide, and returns tenths.
@@ -103,7 +107,7 @@ fn search_mm(length: Int, pitch: Int, zones: [(Int, Int)]) -> List<Int>? {
   }
 
   plain = layout.lay_out(wire.length, wire.pitch, wire.width)
-  found = best_centers(wire, plain)
+  found = found_centers(wire, plain)
   expect found == model_centers(wire, plain)
   found
 }
