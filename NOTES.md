@@ -54,7 +54,8 @@ These hold with zones too.
 - On a full server, a connection that hasn't yet sent a request may be told `ERR busy` and closed,
   to make room for a new one. One that has sent a request keeps its place while it pauses, for up to
   the hour, even in the middle of its next line.
-- While hundreds of machines take very long replies, a new connection may wait seconds for its first.
+- Wires with zones that are over 1,000 pitches long take turns with each other. So if about a hundred
+  of the longest are asked for at once, the last may take over 2 s. No other wire waits for them.
 - A connection that begins as HTTP is closed with no message.
 - Without a valid `SHOP_KEY`, the server doesn't start, and exits with 2. If it can't listen, it
   exits with 1.

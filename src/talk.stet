@@ -1,19 +1,25 @@
 // Handles one connection: it reads each request, and sends the reply.
+import cores
 import net
 import tasks
 import server/listener
 import ./check_code { ShopKey }
 import ./delivery
+import ./layout
 import ./marker { Marker }
 import ./outgoing { Sent, max_backlog_size, send }
 import ./placement { Placement }
 import ./protocol { Request }
 import ./reply_spec
+import ./search
 
 const max_line_size = 1024
 
 // A long reply is sent in pieces of about this size, so a client that reads slowly holds little.
 const piece_size = 16 << 10
+
+// Searching a wire that's this many pitches long takes about a millisecond.
+const max_quick_pitches = 1000
 
 // How long a machine may be silent, or leave a reply unread, such as for a change of reel.
 const max_pause = 1h
@@ -24,6 +30,8 @@ pub const options: listener.Options = listener.Options {
   shutdown_timeout: 4s,
   // A backlog takes up to three times its size while it grows.
   limits: tasks.Limits { cpu: :per_slice(10s), memory: 3 * max_backlog_size + (1 << 20) },
+  // Otherwise a new machine would wait in line behind the long searches of other new ones.
+  queues_new_callers: false,
   files_per_connection: 0,
   // This leaves out a backlog, which the listener stops taking in if memory is short.
   memory_per_connection: 256 << 10,
@@ -88,13 +96,14 @@ fn respond(
   key: ShopKey,
   edit sent: Sent,
 ) -> Next {
-  // What's sent is the reply to this line, all of it and nothing more, unless a send fails.
+  // What's sent is the reply to this line, all of it and nothing more, unless a send fails
+  // or the connection is given up during a long search.
   claim if succeeds { sent.bytes == old sent.bytes + reply_spec.reply(line, key) }
   claim if succeeds {
     (result is :close) == (protocol.parse_request(line) fails :unknown_command)
   }
 
-  claim fails == (send failed _)
+  claim fails == (send failed _ or place_off_core_if_slow failed listener.EndReason(_))
   claim never uses network except [send]
 
   // Nothing is sent off the record.
@@ -113,11 +122,23 @@ fn respond(
 
 fn answer(edit connection: listener.Connection, request: Request, key: ShopKey, edit sent: Sent) {
   printed = Marker(request.label, key)
-  places = placement.place(request.wire(printed)) catch refusal {
+  places = place_off_core_if_slow(request.wire(printed)) catch layout.Refusal(refusal) {
     return send(edit connection, protocol.refusal_line(refusal, printed), edit sent)
   }
 
   send_markers(edit connection, places, printed, edit sent)
+}
+
+// A long search runs on a helper thread, so that it doesn't hold up other machines. Any other wire
+// is placed here, so that it doesn't wait in line behind those.
+fn place_off_core_if_slow(wire: search.Wire) -> Placement {
+  claim if fails listener.EndReason(_) { wire.zones.size > 0 and wire.length > 1000 * wire.pitch }
+
+  is_quick = wire.zones.is_empty() or wire.length <= max_quick_pitches * wire.pitch
+  if is_quick { return placement.place(wire) }
+
+  // There's no result if the connection has been given up, as when a shutdown runs out of time.
+  cores.compute(() => placement.place(wire)) else fail listener.EndReason.aborted
 }
 
 fn send_markers(

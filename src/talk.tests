@@ -222,6 +222,27 @@ test "a bad zone is reported after a bad pitch, and before a wire that's too sho
   ])
 }
 
+// These wires are long enough to be searched on a helper thread.
+test "machines that ask for long wires with zones at once get their own replies, in order" {
+  // Without the zone, the markers would be a full pitch apart, from 66.0 on.
+  length = 30_132
+  zone_ends = [1, 2, 3].map(n => 57 + 20 * (100 * n) + 1)
+  received = run_machines(zone_ends.map(to => {
+    requests =
+      "MARK W101 {length} 20 AVOID {to - 1}-{to}\nMARK W101 {length} 20 AVOID {to - 3}-{to}\n"
+    machine("{to}", [test_peers.send(0, requests + short_request)])
+  }))
+
+  for to in zone_ends {
+    lines = (received.get("{to}") else "").lines()
+    expect lines[0] == "OK 1502 18.0" and lines.size == 1506
+    centers = lines[1..1503].map(line => tenths(line.cut(' ').0))
+    expect centers.all(center => center + 90 <= 10 * (to - 1) or center - 90 >= 10 * to)
+    expect lines[1503..].join("\n") + "\n"
+      == "ERR no_room the marker is 18.0 mm wide\n" + short_reply
+  }
+}
+
 test "a request that arrives a byte at a time gets the same reply" {
   steps = "MARK W101 35 400\r\n".char_list().map(c => test_peers.send(100, "{c}"))
   expect run_machines([machine("slow", steps)]).get("slow") == "OK 1 18.0\n17.5 W101 F8D19\n"

@@ -1,5 +1,6 @@
 // Tries the built server on real sockets: the largest reply, the largest job that's written before
-// any reading, many machines at once, and a shutdown in the middle of a reply.
+// any reading, many machines at once, the longest wire with zones, and a shutdown in the middle of
+// a reply.
 //
 // It runs in an empty folder, with the program's path in PROGRAM and a free port in PORT.
 import conns { Conns }
@@ -72,6 +73,65 @@ fn try_many_machines(port: net.Port) {
   }
 }
 
+// The search takes longest with the most markers, and with all its zones near the start. These
+// zones are 1 mm long, which is the most that the pitch can cross.
+const zone_starts = List.filled_by(16, i => 1000 * (i + 1))
+
+fn longest_request_with_zones() -> Text {
+  zones = zone_starts.map(from => "{from}-{from + 1}").join(" ")
+  "MARK A 1000000 15 AVOID {zones}\n"
+}
+
+fn try_the_longest_wire_with_zones(port: net.Port) {
+  start = Clock.monotonic()
+  replies = exchange(port, [longest_request_with_zones()])
+  if Clock.monotonic() - start > 2s { panic("the longest wire with zones took over 2 s") }
+
+  lines = replies[0].lines()
+  if lines[0] != "OK {lines.size - 1} 13.2" { panic("a wrong header: {lines[0]}") }
+
+  // These are in tenths of a millimeter.
+  centers = lines[1..].map(line => {
+    line.trim_suffix(" A VF435").replace(".", "").to_int() else panic("a wrong line: {line}")
+  })
+
+  for gap in [centers[0] - 66, 10_000_000 - (centers[centers.size - 1] + 66)] {
+    if gap < 0 or gap + 132 > 750 { panic("an end has no whole marker within 75 mm") }
+  }
+
+  for i, center in centers {
+    if i > 0 and not (132 <= center - centers[i - 1] <= 150) { panic("a wrong step to {center}") }
+    if zone_starts.any(from => center + 66 > 10 * from and center - 66 < 10 * (from + 1)) {
+      panic("the marker at {center} is in a zone")
+    }
+  }
+}
+
+// The short wire is held up if its wait is noticeable, and is much of the time that the searches
+// take.
+fn try_a_short_wire_among_long_searches(port: net.Port) {
+  planners = List.filled_by(30, _ => net.connect("127.0.0.1", port))
+  start = Clock.monotonic()
+  for planner in planners {
+    if Net.write(planner, longest_request_with_zones()) is not :sent { panic("couldn't ask") }
+  }
+
+  if exchange(port, ["MARK W101 100 400 AVOID 0-30\n"])[0]
+      != "OK 2 18.0\n39.0 W101 F8D19\n66.0 W101 F8D19\n" {
+    panic("a wrong reply for the short wire")
+  }
+
+  short_wait = Clock.monotonic() - start
+  for planner in planners {
+    var header = List<u8>()
+    if Net.read(planner, edit header, 16) is not :ok(_) { panic("a reply didn't begin") }
+  }
+
+  if short_wait > max(250ms, (Clock.monotonic() - start) / 3) {
+    panic("the searches held up another machine")
+  }
+}
+
 // Asks for 60 MB of replies, which is more than the system holds, and reads only their start.
 fn stall_in_a_reply(port: net.Port) -> net.Conn {
   stalled = net.connect("127.0.0.1", port)
@@ -102,6 +162,8 @@ fn main() {
   try_the_largest_reply(port)
   try_the_largest_backlog(port)
   try_many_machines(port)
+  try_the_longest_wire_with_zones(port)
+  try_a_short_wire_among_long_searches(port)
 
   // These connections stay open until main ends, so the server has to give up on them.
   _paused = pause_after_a_job(port)
