@@ -44,6 +44,10 @@ pub fn Layout.center(self, index: Int) -> Int {
 // Returns `count` evenly spaced markers, from this layout's first center to its last.
 pub fn Layout.spread(self, count: Bounded) -> Layout {
   require @count >= 1, count >= 2
+  require @center(@count - 1) <= max_distance
+
+  claim result.count == count
+  claim every i in 0..count { @center(0) <= result.center(i) <= @center(@count - 1) }
 
   span = @center(@count - 1) - @first
   Layout { count, first: @first, step: span / (count - 1), longer_steps: span % (count - 1) }
@@ -65,7 +69,7 @@ pub proof fn is_evenly_spaced(layout: Layout, i: Int, j: Int) {
 
 // Two markers side by side would leave under 25 mm bare at each end, and one in the middle lies
 // wholly within 75 mm of both ends.
-spec fn is_too_short_for_two(length: Int, width: Int) -> Bool {
+pub spec fn is_too_short_for_two(length: Int, width: Int) -> Bool {
   length - 2 * width < 2 * 250 and length / 2 + width / 2 <= 750
 }
 

@@ -1,6 +1,7 @@
 // Decides where the markers go on a wire that may have zones, or refuses it.
-import ./layout { Layout, Refusal }
+import ./layout { Layout, Refusal, is_too_short_for_two }
 import ./search { Wire, Zone }
+import ./zone_rules { is_clear, is_valid }
 
 // The plain layout, or the centers of markers that had to give way to zones.
 pub type Placement = plain(Layout) | moved(List<u32>)
@@ -23,13 +24,82 @@ pub fn Placement.center(self, index: Int) -> Int {
 }
 
 pub fn place(wire: Wire) -> Placement {
+  spec half = wire.width / 2
+  spec is_short = is_too_short_for_two(wire.length, wire.width)
+
+  // No part of a marker is inside a zone.
+  claim if succeeds {
+    every i in 0..result.count() {
+      every zone in wire.zones {
+        result.center(i) + half <= zone.from or zone.to <= result.center(i) - half
+      }
+    }
+  }
+
+  // A wire that's too short for two markers gets exactly one, centered. Any other gets more.
+  claim if succeeds {
+    if is_short {
+      result.count() == 1 and 2 * result.center(0) == wire.length
+    } else {
+      result.count() >= 2
+    }
+  }
+
+  // A whole marker lies within 75 mm of each end, and the next is never farther than the pitch.
+  claim if succeeds { result.center(0) + half <= 750 }
+  claim if succeeds {
+    result.center(result.count() - 1) - half >= wire.length - 750
+  }
+
+  claim if succeeds {
+    every i in 1..result.count() { result.center(i) - result.center(i - 1) <= wire.pitch }
+  }
+
+  // No marker hangs off the wire, or is printed over an earlier one.
+  claim if succeeds {
+    every i in 0..result.count() { half <= result.center(i) <= wire.length - half }
+  }
+
+  claim if succeeds {
+    every i in 0..result.count() {
+      every earlier in 0..i { result.center(earlier) + wire.width <= result.center(i) }
+    }
+  }
+
+  // A wire that can be marked is never refused.
+  claim if is_short and is_clear(wire, wire.length / 2) { succeeds }
+  claim if not is_short {
+    every centers: List<u32> {
+      if is_valid(wire, centers) { succeeds }
+    }
+  }
+
+  // The plain layout stands if it's clear, and so does a plain refusal. Any other refusal is
+  // no_room.
+  claim if layout.lay_out(wire.length, wire.pitch, wire.width) returns even {
+    if every i in 0..even.count { is_clear(wire, even.center(i)) } {
+      succeeds and result == :plain(even)
+    } else {
+      fails :no_room or (succeeds and result is :moved(_))
+    }
+  }
+
+  claim if layout.lay_out(wire.length, wire.pitch, wire.width) fails refusal { fails refusal }
+
   plain = layout.lay_out(wire.length, wire.pitch, wire.width)
   if not wire.zones.any(zone => has_marker_in(plain, wire.width, zone)) { return :plain(plain) }
 
   // A short wire's one marker has to be centered.
   if plain.count == 1 { fail Refusal.no_room }
 
-  :moved(search.best_centers(wire, plain) else fail Refusal.no_room)
+  centers = search.best_centers(wire, plain) else fail Refusal.no_room
+  prove every i in 0..centers.size {
+    every earlier in 0..i { centers[earlier] + wire.width <= centers[i] }
+  } by {
+    search.rises(wire, centers, earlier, i)
+  }
+
+  :moved(centers)
 }
 
 fn has_marker_in(plain: Layout, width: layout.Width, zone: Zone) -> Bool {

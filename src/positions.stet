@@ -8,10 +8,28 @@ pub data Span { low: Int, high: Int } where 0 <= low <= high <= max_distance
 
 pub type Positions = List<Span>
 
+pub spec fn covers(spans: [Span], at: Int) -> Bool {
+  any span in spans { span.low <= at <= span.high }
+}
+
+// `ours` is no farther from the aim than `other`, and if they tie it's no farther from the start.
+pub spec fn is_as_near(ours: Int, other: Int, aim: Int) -> Bool {
+  (ours - aim).abs() < (other - aim).abs()
+    or ((ours - aim).abs() == (other - aim).abs() and ours <= other)
+}
+
 // Returns the positions that are from `low` to `high`.
 pub fn within(spans: [Span], low: Int, high: Int) -> Positions {
+  claim every at: Int {
+    covers(result, at) == (covers(spans, at) and low <= at <= high)
+  }
+
   var inside = Positions()
-  for span in spans {
+  for done, span in spans {
+    invariant every at: Int {
+      covers(inside, at) == (covers(spans[..done], at) and low <= at <= high)
+    }
+
     (from, to) = (max(span.low, low), min(span.high, high))
     if from <= to { inside.push(Span { low: from, high: to }) }
   }
@@ -21,8 +39,16 @@ pub fn within(spans: [Span], low: Int, high: Int) -> Positions {
 
 // Returns the positions that aren't from `low` to `high`.
 pub fn without(spans: [Span], low: Int, high: Int) -> Positions {
+  claim every at: Int {
+    covers(result, at) == (covers(spans, at) and not (low <= at <= high))
+  }
+
   var outside = Positions()
-  for span in spans {
+  for done, span in spans {
+    invariant every at: Int {
+      covers(outside, at) == (covers(spans[..done], at) and not (low <= at <= high))
+    }
+
     if span.low < low { outside.push(Span { ..span, high: min(span.high, low - 1) }) }
     if span.high > high { outside.push(Span { ..span, low: max(span.low, high + 1) }) }
   }
@@ -33,6 +59,11 @@ pub fn without(spans: [Span], low: Int, high: Int) -> Positions {
 // Returns the position that's nearest to `aim`, or the lower one of two that tie.
 pub fn nearest(spans: [Span], aim: Int) -> Int? {
   require aim >= 0
+
+  claim if result is some(best) { covers(spans, best) }
+  claim every at: Int {
+    if covers(spans, at) { result is some(best) and is_as_near(best, at, aim) }
+  }
 
   candidates = spans.map(span => aim.clamp(span.low, span.high))
   try candidates.min_by(position => ((position - aim).abs(), position))

@@ -5,12 +5,16 @@ import ./check_code { ShopKey }
 import ./layout { Refusal }
 import ./marker { Marker }
 import ./placement { Placement }
-import ./protocol { BadRequest }
+import ./protocol { BadRequest, Request }
 
 // The whole reply to a line. The claims on `parse_request`, `Marker.new` and `place` say what
 // those give.
 pub spec fn reply(line: [u8], key: ShopKey) -> [u8] {
   request = protocol.parse_request(line) catch problem { return rejection(problem) }
+  answer(request, key)
+}
+
+pub spec fn answer(request: Request, key: ShopKey) -> [u8] {
   printed = Marker(request.label, key)
   places = placement.place(request.wire(printed)) catch why { return refusal(why, printed.width) }
 

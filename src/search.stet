@@ -4,9 +4,12 @@
 // rest of the wire can be marked. Then it goes forward, and picks each center from those.
 //
 // Every measurement is in tenths of a millimeter, and a position is that of a marker's center.
+part proofs/search
+
 import ./choices { Choices }
 import ./layout { Distance, Layout, Width, end_zone, max_distance, preferred_margin }
-import ./positions { Positions, Span, within, without }
+import ./positions { Positions, Span, covers, within, without }
+import ./zone_rules { can_follow, is_clear, is_valid }
 
 // A stretch of the wire that no marker may cover, though one may touch it.
 pub data Zone { from: Int, to: Int } where 0 <= from < to <= max_distance
@@ -14,11 +17,21 @@ pub data Zone { from: Int, to: Int } where 0 <= from < to <= max_distance
 pub data Wire { length: Distance, pitch: Distance, width: Width, zones: List<Zone> }
 
 // How much has to be left bare at each end of the wire.
-data Margins { start: Int, end: Int }
+data Margins { start: Margin, end: Margin }
+
+type Margin = Int where 0 <= it <= preferred_margin
 
 // Returns the centers, or none if there's no valid layout. They aim to be evenly spaced between
 // the first and the last center of `plain`, which is the wire's layout without zones.
 pub fn best_centers(wire: Wire, plain: Layout) -> List<u32>? {
+  require plain.count >= 1, plain.center(plain.count - 1) <= wire.length
+  proved require wire.width <= wire.pitch
+
+  claim if result is some(centers) { is_valid(wire, centers) }
+  claim if result is none {
+    every other: List<u32> { not is_valid(wire, other) }
+  }
+
   var margins = Margins { start: 0, end: 0 }
   var choices = try choices_for(wire, margins)
 
@@ -39,9 +52,17 @@ pub fn best_centers(wire: Wire, plain: Layout) -> List<u32>? {
 
 // The positions at which a marker is wholly on the wire, and in no zone.
 fn clear_positions(wire: Wire) -> Positions {
+  claim every at: Int { covers(result, at) == is_clear(wire, at) }
+
   half = wire.width / 2
   var clear = within([Span { low: 0, high: wire.length }], half, wire.length - half)
-  for zone in wire.zones {
+  for done, zone in wire.zones {
+    invariant every at: Int {
+      covers(clear, at)
+        == (half <= at <= wire.length - half
+          and every z in wire.zones[..done] { at + half <= z.from or z.to <= at - half })
+    }
+
     clear = without(clear, zone.from - half + 1, zone.to + half - 1)
   }
 
@@ -52,18 +73,71 @@ fn clear_positions(wire: Wire) -> Positions {
 // Returns a set of positions for each marker, from the last to the first. Whichever is picked for
 // one marker, the set of the next marker along the wire has one that can follow it.
 fn choices_for(wire: Wire, margins: Margins) -> Choices? {
+  proved require wire.width <= wire.pitch
+
+  claim if result is some(choices) { can_be_picked(wire, margins, choices) }
+  claim every other: List<u32> {
+    if fits(wire, margins, other) { result is some(choices) and has_or_beats(choices, other) }
+  }
+
   half = wire.width / 2
   var unreached = clear_positions(wire)
   var latest = within(unreached, wire.length - end_zone + half, wire.length - margins.end - half)
   var choices = Choices(wire.pitch)
+  prove every other: List<u32> {
+    if fits(wire, margins, other) { is_tracked(other, 1, choices, latest, unreached) }
+  } by {
+    prove is_tracked_at(other, other.size - 1, choices, latest, unreached)
+  }
+
   while not latest.is_empty() {
+    invariant every at: Int {
+      if covers(unreached, at) { is_clear(wire, at) }
+    }
+
+    invariant every at: Int {
+      if covers(latest, at) {
+        at + choices.count < wire.length and leads_on(wire, margins, choices, choices.count, at)
+      }
+    }
+
+    invariant all_lead_on(wire, margins, choices)
+    invariant every other: List<u32> {
+      if fits(wire, margins, other) { is_tracked(other, 1, choices, latest, unreached) }
+    }
+
+    decreases wire.length - choices.count
+
+    spec (old_choices, later, old_unreached) = (choices, latest, unreached)
+    prove covers(latest, latest[0].low)
     earlier = step_back(wire, latest, edit unreached)
     choices.push(latest)
     latest = earlier
 
+    proof one_more_leads_on(wire, margins, old_choices, later, choices)
+    prove every at: Int {
+      if covers(latest, at) {
+        at + choices.count < wire.length and leads_on(wire, margins, choices, choices.count, at)
+      }
+    }
+
+    prove every other: List<u32> {
+      if fits(wire, margins, other) { is_tracked(other, 0, choices, latest, unreached) }
+    } by {
+      stays_tracked(wire, other, old_choices, later, old_unreached, choices, latest, unreached)
+    }
+
     firsts = within(latest, margins.start + half, end_zone - half)
     if not firsts.is_empty() {
+      spec rest = choices
+      prove covers(firsts, firsts[0].low)
       choices.push(firsts)
+      proof one_more_leads_on(wire, margins, rest, firsts, choices)
+      prove choices.allows(choices.count - 1, firsts[0].low)
+      prove every other: List<u32> {
+        if fits(wire, margins, other) { has_or_beats(choices, other) }
+      }
+
       return choices
     }
   }
@@ -76,11 +150,32 @@ fn choices_for(wire: Wire, margins: Margins) -> Choices? {
 // A position that an earlier step reached needs fewer markers after it, so it's no use a second
 // time. Leaving those out keeps each set to a few spans, however long the wire is.
 fn step_back(wire: Wire, later: [Span], edit unreached: Positions) -> Positions {
+  proved require wire.width <= wire.pitch
+
+  claim is_step_back(wire, later, old unreached, result, unreached)
+
   var earlier = Positions()
-  for span in later {
+  for done, span in later {
+    invariant every at: Int {
+      covers(earlier, at) == (covers(old unreached, at) and is_in_reach(wire, later[..done], at))
+    }
+
+    invariant every at: Int {
+      covers(unreached, at)
+        == (covers(old unreached, at) and not is_in_reach(wire, later[..done], at))
+    }
+
     (low, high) = (span.low - wire.pitch, span.high - wire.width)
     earlier.append(within(unreached, low, high))
     unreached = without(unreached, low, high)
+  }
+
+  prove every at: Int {
+    if covers(earlier, at) {
+      any next: Int { covers(later, next) and can_follow(wire, at, next) }
+    }
+  } by {
+    has_follower(wire, later, at)
   }
 
   // With a pitch that's close to the width, gaps are left behind, which no later step can reach.
@@ -90,11 +185,25 @@ fn step_back(wire: Wire, later: [Span], edit unreached: Positions) -> Positions 
 
 // Puts each marker in turn as near to its aim as its choices and the marker before it allow.
 fn pick_centers(wire: Wire, choices: Choices, aims: Layout) -> List<u32> {
+  proved require can_be_picked(wire, Margins { start: 0, end: 0 }, choices)
+  proved require aims.count == choices.count
+    and every i in 0..aims.count { aims.center(i) <= wire.length }
+
+  claim is_picked(wire, choices, aims, result) and result.size == choices.count
+
   // The list is kept for as long as its machine takes to read the reply, so it's no larger than
   // needed.
   var centers = List<u32>(), low = 0, high: Int = wire.length
   centers.reserve(choices.count)
   for index in 0..choices.count {
+    invariant centers.size == index and is_picked(wire, choices, aims, centers)
+    invariant if index == 0 {
+      low == 0 and high == wire.length
+    } else {
+      low == centers[index - 1] + wire.width and high == centers[index - 1] + wire.pitch
+    }
+
+    prove any at in low..=high { choices.allows(choices.count - 1 - index, at) }
     center = choices.nearest(choices.count - 1 - index, low, high, aims.center(index))
       else panic("every choice can be followed")
     centers.push(u32(center))

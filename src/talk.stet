@@ -121,6 +121,10 @@ fn respond(
 }
 
 fn answer(edit connection: listener.Connection, request: Request, key: ShopKey, edit sent: Sent) {
+  claim if succeeds {
+    sent.bytes == old sent.bytes + reply_spec.answer(request, key)
+  }
+
   printed = Marker(request.label, key)
   places = place_off_core_if_slow(request.wire(printed)) catch layout.Refusal(refusal) {
     return send(edit connection, protocol.refusal_line(refusal, printed), edit sent)
@@ -132,6 +136,8 @@ fn answer(edit connection: listener.Connection, request: Request, key: ShopKey, 
 // A long search runs on a helper thread, so that it doesn't hold up other machines. Any other wire
 // is placed here, so that it doesn't wait in line behind those.
 fn place_off_core_if_slow(wire: search.Wire) -> Placement {
+  claim if succeeds { placement.place(wire) returns places and result == places }
+  claim if fails layout.Refusal(refusal) { placement.place(wire) fails refusal }
   claim if fails listener.EndReason(_) { wire.zones.size > 0 and wire.length > 1000 * wire.pitch }
 
   is_quick = wire.zones.is_empty() or wire.length <= max_quick_pitches * wire.pitch

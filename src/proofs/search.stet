@@ -1,0 +1,208 @@
+// The terms and lemmas that the proofs in search.stet use.
+part of search
+
+// A valid layout that leaves these margins bare.
+spec fn fits(wire: Wire, margins: Margins, centers: [u32]) -> Bool {
+  is_valid(wire, centers)
+    and centers[0] - wire.width / 2 >= margins.start
+    and centers[centers.size - 1] + wire.width / 2 <= wire.length - margins.end
+}
+
+// A marker here is clear, and either ends the layout or can be followed by one of the next choices.
+spec fn leads_on(
+  wire: Wire,
+  margins: Margins,
+  choices: Choices,
+  markers_after: Int,
+  at: Int,
+) -> Bool {
+  is_clear(wire, at)
+    and if markers_after == 0 {
+      wire.length - 750 <= at - wire.width / 2 and at + wire.width / 2 <= wire.length - margins.end
+    } else {
+      any next: Int {
+        choices.allows(markers_after - 1, next) and can_follow(wire, at, next)
+      }
+    }
+}
+
+spec fn all_lead_on(wire: Wire, margins: Margins, choices: Choices) -> Bool {
+  every after in 0..choices.count {
+    every at: Int {
+      if choices.allows(after, at) { leads_on(wire, margins, choices, after, at) }
+    }
+  }
+}
+
+// There's a first marker to pick, and whatever is picked leads to a layout that fits.
+spec fn can_be_picked(wire: Wire, margins: Margins, choices: Choices) -> Bool {
+  choices.count >= 2
+    and all_lead_on(wire, margins, choices)
+    and (any at: Int { choices.allows(choices.count - 1, at) })
+    and every at: Int {
+      if choices.allows(choices.count - 1, at) {
+        margins.start <= at - wire.width / 2 and at + wire.width / 2 <= 750
+      }
+    }
+}
+
+// A layout's last markers, as many as there are sets, are each among their choices.
+spec fn has_tail_of(choices: Choices, centers: [u32]) -> Bool {
+  require choices.count <= centers.size
+
+  every after in 0..choices.count { choices.allows(after, centers[centers.size - 1 - after]) }
+}
+
+// A layout has more markers than the choices are for, or else is among them.
+spec fn has_or_beats(choices: Choices, centers: [u32]) -> Bool {
+  choices.count < centers.size or (choices.count == centers.size and has_tail_of(choices, centers))
+}
+
+// `after` is `before` with one more marker, at these positions.
+spec fn is_pushed(before: Choices, spans: [Span], after: Choices) -> Bool {
+  after.count == before.count + 1
+    and (every at: Int { after.allows(before.count, at) == covers(spans, at) })
+    and every k in 0..before.count {
+      every at: Int { after.allows(k, at) == before.allows(k, at) }
+    }
+}
+
+proof fn one_more_leads_on(
+  wire: Wire,
+  margins: Margins,
+  before: Choices,
+  spans: [Span],
+  after: Choices,
+) {
+  require is_pushed(before, spans, after), all_lead_on(wire, margins, before)
+  require every at: Int {
+    if covers(spans, at) { leads_on(wire, margins, before, before.count, at) }
+  }
+
+  claim all_lead_on(wire, margins, after)
+}
+
+spec fn is_in_reach(wire: Wire, later: [Span], at: Int) -> Bool {
+  any span in later { span.low - wire.pitch <= at <= span.high - wire.width }
+}
+
+proof fn has_follower(wire: Wire, later: [Span], at: Int) {
+  require wire.width <= wire.pitch, is_in_reach(wire, later, at)
+
+  claim any next: Int { covers(later, next) and can_follow(wire, at, next) }
+
+  if later.first_where(span => span.low - wire.pitch <= at <= span.high - wire.width)
+      is some(span) {
+    next = max(span.low, at + wire.width)
+    prove covers(later, next) and can_follow(wire, at, next)
+  }
+}
+
+// `earlier` is all of `unreached` that can come before one of `later`. Of the rest, `left` keeps at
+// least what lies before any of those.
+spec fn is_step_back(
+  wire: Wire,
+  later: [Span],
+  unreached: [Span],
+  earlier: [Span],
+  left: [Span],
+) -> Bool {
+  (every at: Int {
+    if covers(earlier, at) {
+      covers(unreached, at) and any next: Int { covers(later, next) and can_follow(wire, at, next) }
+    }
+  })
+    and (every at: Int {
+      every next: Int {
+        if covers(unreached, at) and covers(later, next) and can_follow(wire, at, next) {
+          covers(earlier, at)
+        }
+      }
+    })
+    and (every at: Int {
+      if covers(left, at) { covers(unreached, at) }
+    })
+    and every at: Int {
+      every beyond: Int {
+        if covers(unreached, at)
+            and not covers(earlier, at)
+            and covers(earlier, beyond)
+            and at < beyond {
+          covers(left, at)
+        }
+      }
+    }
+}
+
+// The search has reached this marker of a layout, and none before it. It took no more steps than
+// the layout does, and if it took as many, it has kept every marker so far.
+spec fn is_tracked_at(
+  centers: [u32],
+  index: Int,
+  choices: Choices,
+  latest: [Span],
+  unreached: [Span],
+) -> Bool {
+  0 <= index < centers.size - choices.count
+    and covers(latest, centers[index])
+    and (every i in 0..index { covers(unreached, centers[i]) })
+    and if index == centers.size - 1 - choices.count { has_tail_of(choices, centers) }
+}
+
+spec fn is_tracked(
+  centers: [u32],
+  least: Size,
+  choices: Choices,
+  latest: [Span],
+  unreached: [Span],
+) -> Bool {
+  any index in least..centers.size { is_tracked_at(centers, index, choices, latest, unreached) }
+}
+
+pub proof fn rises(wire: Wire, centers: [u32], from: Int, to: Int) {
+  require is_valid(wire, centers), 0 <= from < to < centers.size
+  decreases to - from
+
+  claim centers[from] + wire.width <= centers[to]
+
+  if from + 1 < to { rises(wire, centers, from, to - 1) }
+}
+
+proof fn stays_tracked(
+  wire: Wire,
+  centers: [u32],
+  before: Choices,
+  later: [Span],
+  unreached: [Span],
+  after: Choices,
+  earlier: [Span],
+  left: [Span],
+) {
+  require is_valid(wire, centers), is_tracked(centers, 1, before, later, unreached)
+  require is_pushed(before, later, after), is_step_back(wire, later, unreached, earlier, left)
+
+  claim is_tracked(centers, 0, after, earlier, left)
+
+  prove every index in 1..centers.size {
+    if is_tracked_at(centers, index, before, later, unreached) {
+      is_tracked(centers, 0, after, earlier, left)
+    }
+  } by {
+    prove can_follow(wire, centers[index - 1], centers[index])
+    prove covers(earlier, centers[index - 1])
+    front = centers.find_where(center => covers(earlier, center)) else 0
+    prove front < index and covers(earlier, centers[front])
+    prove every i in 0..front { covers(left, centers[i]) } by { rises(wire, centers, i, front) }
+    prove is_tracked_at(centers, front, after, earlier, left)
+  }
+}
+
+// Each center is one of its choices and can follow the one before.
+spec fn is_picked(wire: Wire, choices: Choices, aims: Layout, centers: [u32]) -> Bool {
+  require centers.size <= aims.count
+
+  every i in 0..centers.size {
+    choices.allows(choices.count - 1 - i, centers[i])
+      and (i == 0 or can_follow(wire, centers[i - 1], centers[i]))
+  }
+}
