@@ -2,6 +2,7 @@
 //
 // Every measurement here is in tenths of a millimeter. Lengths and widths are even, so the middle
 // of a wire and the edges of a marker are exact.
+import ./zone_rules
 
 pub const tenths_per_mm = 10
 pub const max_distance_mm = 1_000_000
@@ -47,6 +48,7 @@ pub fn Layout.spread(self, count: Bounded) -> Layout {
   require @center(@count - 1) <= max_distance
 
   claim result.count == count
+  claim every i in 0..count { result.center(i) == zone_rules.aim(self, count, i) }
   claim every i in 0..count { @center(0) <= result.center(i) <= @center(@count - 1) }
 
   span = @center(@count - 1) - @first

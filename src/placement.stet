@@ -1,7 +1,7 @@
 // Decides where the markers go on a wire that may have zones, or refuses it.
 import ./layout { Layout, Refusal, is_too_short_for_two }
 import ./search { Wire, Zone }
-import ./zone_rules { is_clear, is_valid }
+import ./zone_rules { is_clear, is_preferred, is_valid }
 
 // The plain layout, or the centers of markers that had to give way to zones.
 pub type Placement = plain(Layout) | moved(List<u32>)
@@ -85,6 +85,18 @@ pub fn place(wire: Wire) -> Placement {
   }
 
   claim if layout.lay_out(wire.length, wire.pitch, wire.width) fails refusal { fails refusal }
+
+  // Markers that move take the valid layout that comes first in the order of preference.
+  claim if succeeds and result is :moved(centers) {
+    is_valid(wire, centers) and every other: List<u32> {
+      if is_valid(wire, other) {
+        is_preferred(wire, layout.lay_out(wire.length, wire.pitch, wire.width), centers, other)
+      }
+    }
+  }
+
+  claim never panics
+  claim terminates
 
   plain = layout.lay_out(wire.length, wire.pitch, wire.width)
   if not wire.zones.any(zone => has_marker_in(plain, wire.width, zone)) { return :plain(plain) }

@@ -8,8 +8,8 @@ part proofs/search
 
 import ./choices { Choices }
 import ./layout { Distance, Layout, Width, end_zone, max_distance, preferred_margin }
-import ./positions { Positions, Span, covers, within, without }
-import ./zone_rules { can_follow, is_clear, is_valid }
+import ./positions { Positions, Span, covers, is_as_near, within, without }
+import ./zone_rules { can_follow, is_clear, is_preferred, is_start_bare, is_valid }
 
 // A stretch of the wire that no marker may cover, though one may touch it.
 pub data Zone { from: Int, to: Int } where 0 <= from < to <= max_distance
@@ -19,7 +19,7 @@ pub data Wire { length: Distance, pitch: Distance, width: Width, zones: List<Zon
 // How much has to be left bare at each end of the wire.
 data Margins { start: Margin, end: Margin }
 
-type Margin = Int where 0 <= it <= preferred_margin
+type Margin = Int where it == 0 or it == preferred_margin
 
 // Returns the centers, or none if there's no valid layout. They aim to be evenly spaced between
 // the first and the last center of `plain`, which is the wire's layout without zones.
@@ -32,22 +32,43 @@ pub fn best_centers(wire: Wire, plain: Layout) -> List<u32>? {
     every other: List<u32> { not is_valid(wire, other) }
   }
 
+  claim if result is some(centers) {
+    every other: List<u32> {
+      if is_valid(wire, other) { is_preferred(wire, plain, centers, other) }
+    }
+  }
+
   var margins = Margins { start: 0, end: 0 }
   var choices = try choices_for(wire, margins)
 
   // An end is left bare only if that takes no extra marker.
   bare_start = Margins { ..margins, start: preferred_margin }
-  if choices_for(wire, bare_start) is some(narrower) and narrower.count == choices.count {
+  if choices_for(wire, bare_start) is some(narrower) and narrower.count <= choices.count {
     margins = bare_start
     choices = narrower
   }
 
   bare_end = Margins { ..margins, end: preferred_margin }
-  if choices_for(wire, bare_end) is some(narrower) and narrower.count == choices.count {
+  if choices_for(wire, bare_end) is some(narrower) and narrower.count <= choices.count {
+    margins = bare_end
     choices = narrower
   }
 
-  pick_centers(wire, choices, plain.spread(choices.count))
+  prove can_be_picked(wire, margins, choices)
+  prove every other: List<u32> {
+    if is_valid(wire, other) { covers_rival(wire, margins, choices, other) }
+  }
+
+  aims = plain.spread(choices.count)
+  centers = pick_centers(wire, choices, aims)
+  prove fits(wire, margins, centers)
+  prove every other: List<u32> {
+    if is_valid(wire, other) { is_preferred(wire, plain, centers, other) }
+  } by {
+    picked_is_preferred(wire, plain, margins, choices, aims, centers, other)
+  }
+
+  centers
 }
 
 // The positions at which a marker is wholly on the wire, and in no zone.

@@ -197,12 +197,54 @@ proof fn stays_tracked(
   }
 }
 
-// Each center is one of its choices and can follow the one before.
+// Each center is one of its choices and can follow the one before, and no other such is nearer its
+// aim.
 spec fn is_picked(wire: Wire, choices: Choices, aims: Layout, centers: [u32]) -> Bool {
   require centers.size <= aims.count
 
   every i in 0..centers.size {
     choices.allows(choices.count - 1 - i, centers[i])
       and (i == 0 or can_follow(wire, centers[i - 1], centers[i]))
+      and every at: Int {
+        if choices.allows(choices.count - 1 - i, at)
+            and (i == 0 or can_follow(wire, centers[i - 1], at)) {
+          is_as_near(centers[i], at, aims.center(i))
+        }
+      }
+  }
+}
+
+// No valid layout has fewer markers than the choices are for. One that has as many leaves an end
+// bare only if the margins do, with the start decided first, and is among the choices if it keeps
+// the margins.
+spec fn covers_rival(wire: Wire, margins: Margins, choices: Choices, other: [u32]) -> Bool {
+  choices.count <= other.size
+    and if choices.count == other.size {
+      (if is_start_bare(wire, other) { margins.start == 250 })
+        and (if fits(wire, Margins { ..margins, end: 250 }, other) { margins.end == 250 })
+        and if fits(wire, margins, other) { has_tail_of(choices, other) }
+    }
+}
+
+proof fn picked_is_preferred(
+  wire: Wire,
+  plain: Layout,
+  margins: Margins,
+  choices: Choices,
+  aims: Layout,
+  ours: [u32],
+  other: [u32],
+) {
+  require plain.count >= 1, ours.size == choices.count, aims.count == choices.count
+  require fits(wire, margins, ours), is_picked(wire, choices, aims, ours)
+  require every i in 0..aims.count { aims.center(i) == zone_rules.aim(plain, aims.count, i) }
+  require is_valid(wire, other), covers_rival(wire, margins, choices, other)
+  require covers_rival(wire, margins, choices, ours)
+
+  claim is_preferred(wire, plain, ours, other)
+
+  if ours.size == other.size and fits(wire, margins, other) {
+    prove every i in 0..ours.size { choices.allows(choices.count - 1 - i, other[i]) }
+    prove zone_rules.is_nearest(plain, ours, other)
   }
 }
