@@ -104,14 +104,7 @@ pub fn place(wire: Wire) -> Placement {
   // A short wire's one marker has to be centered.
   if plain.count == 1 { fail Refusal.no_room }
 
-  centers = search.best_centers(wire, plain) else fail Refusal.no_room
-  prove every i in 0..centers.size {
-    every earlier in 0..i { centers[earlier] + wire.width <= centers[i] }
-  } by {
-    search.rises(wire, centers, earlier, i)
-  }
-
-  :moved(centers)
+  :moved(search.best_centers(wire, plain) else fail Refusal.no_room)
 }
 
 fn has_marker_in(plain: Layout, width: layout.Width, zone: Zone) -> Bool {

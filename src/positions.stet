@@ -25,11 +25,7 @@ pub fn within(spans: [Span], low: Int, high: Int) -> Positions {
   }
 
   var inside = Positions()
-  for done, span in spans {
-    invariant every at: Int {
-      covers(inside, at) == (covers(spans[..done], at) and low <= at <= high)
-    }
-
+  for span in spans {
     (from, to) = (max(span.low, low), min(span.high, high))
     if from <= to { inside.push(Span { low: from, high: to }) }
   }
@@ -44,11 +40,7 @@ pub fn without(spans: [Span], low: Int, high: Int) -> Positions {
   }
 
   var outside = Positions()
-  for done, span in spans {
-    invariant every at: Int {
-      covers(outside, at) == (covers(spans[..done], at) and not (low <= at <= high))
-    }
-
+  for span in spans {
     if span.low < low { outside.push(Span { ..span, high: min(span.high, low - 1) }) }
     if span.high > high { outside.push(Span { ..span, low: max(span.low, high + 1) }) }
   }

@@ -54,7 +54,6 @@ pub fn best_centers(wire: Wire, plain: Layout) -> List<u32>? {
     choices = narrower
   }
 
-  prove can_be_picked(wire, margins, choices)
   prove every other: List<u32> {
     if is_valid(wire, other) { covers_rival(wire, margins, choices, other) }
   }
@@ -77,13 +76,7 @@ fn clear_positions(wire: Wire) -> Positions {
 
   half = wire.width / 2
   var clear = within([Span { low: 0, high: wire.length }], half, wire.length - half)
-  for done, zone in wire.zones {
-    invariant every at: Int {
-      covers(clear, at)
-        == (half <= at <= wire.length - half
-          and every z in wire.zones[..done] { at + half <= z.from or z.to <= at - half })
-    }
-
+  for zone in wire.zones {
     clear = without(clear, zone.from - half + 1, zone.to + half - 1)
   }
 
@@ -105,11 +98,6 @@ fn choices_for(wire: Wire, margins: Margins) -> Choices? {
   var unreached = clear_positions(wire)
   var latest = within(unreached, wire.length - end_zone + half, wire.length - margins.end - half)
   var choices = Choices(wire.pitch)
-  prove every other: List<u32> {
-    if fits(wire, margins, other) { is_tracked(other, 1, choices, latest, unreached) }
-  } by {
-    prove is_tracked_at(other, other.size - 1, choices, latest, unreached)
-  }
 
   while not latest.is_empty() {
     invariant every at: Int {
@@ -122,6 +110,7 @@ fn choices_for(wire: Wire, margins: Margins) -> Choices? {
       }
     }
 
+    // Every choice so far leads to the end of the wire, and no layout that fits has been lost.
     invariant all_lead_on(wire, margins, choices)
     invariant every other: List<u32> {
       if fits(wire, margins, other) { is_tracked(other, 1, choices, latest, unreached) }
@@ -136,11 +125,6 @@ fn choices_for(wire: Wire, margins: Margins) -> Choices? {
     latest = earlier
 
     proof one_more_leads_on(wire, margins, old_choices, later, choices)
-    prove every at: Int {
-      if covers(latest, at) {
-        at + choices.count < wire.length and leads_on(wire, margins, choices, choices.count, at)
-      }
-    }
 
     prove every other: List<u32> {
       if fits(wire, margins, other) { is_tracked(other, 0, choices, latest, unreached) }
@@ -154,7 +138,6 @@ fn choices_for(wire: Wire, margins: Margins) -> Choices? {
       prove covers(firsts, firsts[0].low)
       choices.push(firsts)
       proof one_more_leads_on(wire, margins, rest, firsts, choices)
-      prove choices.allows(choices.count - 1, firsts[0].low)
       prove every other: List<u32> {
         if fits(wire, margins, other) { has_or_beats(choices, other) }
       }

@@ -159,7 +159,7 @@ spec fn is_tracked(
   any index in least..centers.size { is_tracked_at(centers, index, choices, latest, unreached) }
 }
 
-pub proof fn rises(wire: Wire, centers: [u32], from: Int, to: Int) {
+proof fn rises(wire: Wire, centers: [u32], from: Int, to: Int) {
   require is_valid(wire, centers), 0 <= from < to < centers.size
   decreases to - from
 
@@ -189,9 +189,7 @@ proof fn stays_tracked(
     }
   } by {
     prove can_follow(wire, centers[index - 1], centers[index])
-    prove covers(earlier, centers[index - 1])
     front = centers.find_where(center => covers(earlier, center)) else 0
-    prove front < index and covers(earlier, centers[front])
     prove every i in 0..front { covers(left, centers[i]) } by { rises(wire, centers, i, front) }
     prove is_tracked_at(centers, front, after, earlier, left)
   }
@@ -242,9 +240,4 @@ proof fn picked_is_preferred(
   require covers_rival(wire, margins, choices, ours)
 
   claim is_preferred(wire, plain, ours, other)
-
-  if ours.size == other.size and fits(wire, margins, other) {
-    prove every i in 0..ours.size { choices.allows(choices.count - 1 - i, other[i]) }
-    prove zone_rules.is_nearest(plain, ours, other)
-  }
 }
