@@ -23,6 +23,19 @@ pub fn Placement.center(self, index: Int) -> Int {
   }
 }
 
+// What a reply reads from a placement is the layout that was chosen.
+pub proof fn reads_as_chosen(places: Placement, index: Int) {
+  require 0 <= index < places.count()
+
+  claim if places is :plain(even) {
+    places.count() == even.count and places.center(index) == even.center(index)
+  }
+
+  claim if places is :moved(centers) {
+    places.count() == centers.size and places.center(index) == centers[index]
+  }
+}
+
 pub fn place(wire: Wire) -> Placement {
   spec half = wire.width / 2
   spec is_short = is_too_short_for_two(wire.length, wire.width)

@@ -9,6 +9,10 @@ const max_zones = 16
 pub data Request { label: Label, length: Distance, pitch: Distance, zones: List<Zone> = [] }
 
 pub fn Request.wire(self, marker: Marker) -> Wire {
+  // The reply's spec calls this too, so a slip here would otherwise change both.
+  claim result.length == @length and result.pitch == @pitch and result.zones == @zones
+  claim result.width == marker.width
+
   Wire { length: @length, pitch: @pitch, width: marker.width, zones: @zones }
 }
 
