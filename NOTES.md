@@ -29,12 +29,6 @@ These hold with zones too.
 - Unless a zone is in the way, a wire with two markers or more has 25 mm bare at each end, for
   stripping and for a terminal. It has more if the pitch requires that, since no marker is added just
   to keep the 25 mm. It has less only if the markers would otherwise overlap.
-- A request may end in `AVOID` and 1 to 16 zones. It gets the reply that it would get without them, if
-  that's a refusal or has no marker in a zone.
-- Otherwise a wire that's too short for two markers is refused with `no_room`. Any other gets the
-  layout with the fewest markers, then with 25 mm bare at the start, then with 25 mm bare at the end,
-  and then with each marker in turn nearest its evenly spaced place. A tie goes toward the start.
-- The longest wire, with any 16 zones, is answered within 2 s, and doesn't hold up other machines.
 - Labels are case-sensitive, so `W101` and `w101` have different check codes.
 - A last request that has no newline isn't answered, since it may have been cut off.
 - A connection that's silent for an hour is closed with no message. So is one that reads none of a
@@ -54,8 +48,10 @@ These hold with zones too.
 - On a full server, a connection that hasn't yet sent a request may be told `ERR busy` and closed,
   to make room for a new one. One that has sent a request keeps its place while it pauses, for up to
   the hour, even in the middle of its next line.
-- Wires with zones that are over 1,000 pitches long take turns with each other. So if about a hundred
-  of the longest are asked for at once, the last may take over 2 s. No other wire waits for them.
+- The longest wire, with any 16 zones, is answered within 2 s, and doesn't hold up other machines.
+- Wires with zones that are over 1,000 pitches long take turns with each other. So if a hundred
+  of the longest are asked for at once, on four cores, the last may take over 2 s. No other wire waits
+  for them.
 - A connection that begins as HTTP is closed with no message.
 - Without a valid `SHOP_KEY`, the server doesn't start, and exits with 2. If it can't listen, it
   exits with 1.

@@ -15,10 +15,12 @@ another check code. The server saves nothing, and stops on SIGTERM.
 A request is one line, ending in LF or CR LF:
 
     MARK LABEL LENGTH PITCH
+    MARK LABEL LENGTH PITCH AVOID FROM-TO FROM-TO ...
 
 The label is 1 to 24 printable ASCII characters, with no spaces. The length and the pitch are whole
 millimeters, from 1 to 1000000, written in digits alone, and leading zeros are allowed. Any run of
 spaces, tabs, CRs or form feeds separates two words, and is ignored at either end of the line.
+`AVOID` names stretches to keep the markers off, as [Zones](#zones) describes.
 
 A client may send many requests without waiting, and the replies come in the same order. It may write
 8 MiB of requests, which is over 170,000 wires, before it reads any reply. With a larger job, or a
@@ -51,11 +53,16 @@ An error is one line, `ERR CODE MESSAGE`.
 |-|-|-|
 | `wire_too_short` | The wire is shorter than one marker | stays open |
 | `pitch_too_small` | Markers at this pitch would overlap | stays open |
+| `no_room` | The zones leave no way to mark the wire | stays open |
 | `bad_label`, `bad_length`, `bad_pitch` | That field isn't as described above | stays open |
-| `bad_fields` | `MARK` isn't followed by exactly three fields | stays open |
+| `bad_zone` | `AVOID` is followed by no zone, by over 16, or by a bad one | stays open |
+| `bad_fields` | `MARK` isn't followed by exactly three fields, or by three and then `AVOID` | stays open |
 | `unknown_command` | The line's first word isn't `MARK`, or it's blank | closes |
 | `line_too_long` | The line is over 1024 bytes | closes |
 | `busy` | The server has no room for another client | closes |
+
+A line with several problems gets the first of `bad_fields`, `bad_label`, `bad_length`, `bad_pitch`,
+`bad_zone`, `wire_too_short`, `pitch_too_small` and `no_room`.
 
 ## Short wires
 A wire is too short for two markers, and gets exactly one, centered, whatever the pitch, when both of
@@ -67,6 +74,43 @@ So `W101` gets one marker up to 85 mm, and two from 86 mm. The 75 mm comes first
 a wire of just over 100 mm still gets two markers with little bare. With 24 characters, a wire of
 101 mm has only 0.5 mm bare at each end.
 
+## Zones
+A marker is lost on a stretch that's later stripped or covered, so a request may end in `AVOID` and
+1 to 16 zones. A zone is `FROM-TO`, in whole millimeters from the start of the wire, with
+0 ≤ FROM < TO ≤ LENGTH. The numbers are digits alone, and leading zeros are allowed. Zones may come in
+any order, and may overlap. A marker may touch a zone's edge.
+
+This is the first wire above, with a splice from 330 to 360 mm, and then with too long a one:
+
+    > MARK W101 1000 400 AVOID 330-360
+    < OK 4 18.0
+    < 34.0 W101 F8D19
+    < 321.0 W101 F8D19
+    < 655.4 W101 F8D19
+    < 966.0 W101 F8D19
+    > MARK W101 1000 400 AVOID 300-683
+    < ERR no_room the marker is 18.0 mm wide
+
+The plain reply is the one that the request gets without `AVOID`. It stands if it's a refusal, or if
+none of its markers is in a zone. Otherwise a wire that's too short for two markers gets `no_room`,
+since its one marker has to be centered. Any other wire gets a valid layout, or `no_room` if there's
+none.
+
+A valid layout has two markers or more, with centers on whole tenths of a millimeter. Each is wholly
+on the wire and in no zone, none overlaps another, a whole marker lies within 75 mm of each end, and
+no step is longer than the pitch. Of those layouts, the server keeps in turn:
+1. Those with the fewest markers.
+2. Those that leave at least 25 mm bare at the start, if any do.
+3. Those that leave at least 25 mm bare at the end, if any do.
+4. Those whose first marker is nearest its aim, then those whose second is, and so on. A tie goes
+   toward the start.
+
+The aims are that many centers, spread evenly from the plain reply's first center to its last, with
+the longer steps first.
+
+So the 75 mm, the pitch and the rule for short wires all hold with zones, and no marker hangs off the
+wire or overlaps another. Even spacing, equally bare ends and the 25 mm give way to zones.
+
 ## The check code
 A scanner that has the key can work out the code. Take the SipHash-2-4 of the label's bytes under the
 key's 16 bytes, as a 64-bit number. Write its low 25 bits as five digits of Crockford's base 32
@@ -74,19 +118,29 @@ key's 16 bytes, as a 64-bit number. Write its low 25 bits as five digits of Croc
 0xf7b00e1c20f43429, which gives `F8D19`. A mistyped or foreign label passes about once in 33 million.
 
 ## What's proved
-**The layout,** for every length, pitch and marker width that the server accepts:
+**The layout, with or without zones,** for every length, pitch and marker width that the server
+accepts:
+- No part of a marker is inside a zone.
 - The whole first marker is within 75 mm of the start, and the whole last one within 75 mm of the end.
 - The centers of consecutive markers are never farther apart than the pitch.
 - A wire that's too short for two markers, as defined above, gets exactly one, centered. Any other
   gets at least two, and no more than these rules need.
+- Every marker lies wholly on the wire, and none overlaps another.
+- A wire that can be marked by these rules is never refused.
+
+**The plain layout,** which a wire gets unless one of its markers would be in a zone:
 - An end has less than 25 mm bare only if one centered marker would leave less than that too, or
   wouldn't be within 75 mm of both ends.
-- Every marker lies wholly on the wire, and none overlaps another.
 - Markers are evenly spaced, to within 0.1 mm, and both ends are equally bare. With two markers or
   more, each end has 25 mm bare. It has more only if the markers are already a full pitch apart, and
   less only if they already touch.
-- A layout is refused exactly when the wire is shorter than a marker, or when it isn't too short
-  for two and the pitch is less than a marker's width. The error says which.
+- It's refused exactly when the wire is shorter than a marker, or when it isn't too short
+  for two and the pitch is less than a marker's width. The error says which, whatever the zones.
+
+**Markers that give way to zones:**
+- They take the valid layout that the four steps above keep.
+- If there's none, or the wire is too short for two markers, the error is `no_room`.
+- The search always ends.
 
 **The marker and the key:**
 - A marker's text is the label, a space and that label's check code. Its width is 1.6 mm for each
@@ -100,11 +154,13 @@ key's 16 bytes, as a 64-bit number. Write its low 25 bits as five digits of Croc
 **From the request to the reply,** for every line that a connection reads:
 - The line is accepted exactly when it's a request as described above. Otherwise the error names its
   first problem.
-- The label, length and pitch that are laid out are those in the line.
+- The label, length, pitch and zones that are laid out are those in the line.
 - The reply has the count, the width, and each position once, in order and to the right tenth, with
   the marker's text. src/reply_spec.stet spells out its bytes.
-- Unless sending fails, the line gets that whole reply, once, before the next line is read, and
-  nothing else is sent in between. Of these replies, only `unknown_command` closes the connection.
+- The line gets that whole reply, once, before the next line is read, and nothing else is sent in
+  between. That's unless sending fails, or the connection is given up while a wire with zones that's
+  over 1,000 pitches long is being placed. Of these replies, only `unknown_command` closes the
+  connection.
 
 No overflow or bad index in this project's code can crash a connection.
 
@@ -117,6 +173,7 @@ that it's given to send.
   `busy`. The tests fill a server that has room for only one or two clients.
 - Serving many machines at once, including ones that stall or vanish, and that a reply which is cut
   off is right as far as it goes.
+- That the longest wire with 16 zones is answered within 2 s, and doesn't hold up other machines.
 - That a client can write 8 MiB of requests before it reads.
 - That a machine which pauses for less than an hour, or reads slowly, gets every reply.
 - That a finished connection is kept until its last replies have arrived.
@@ -126,5 +183,6 @@ that it's given to send.
 - That the check codes match those of a separate implementation of SipHash.
 
 test/run.stet tries the built server with the largest reply, with a job of 8 MiB, with 200 machines,
-and with a shutdown while machines have stopped reading. slow/pause.stet tries it with machines that
-end a job and then pause for eight minutes. The tests of a whole hour use a simulated clock.
+with 30 of the longest wires with zones at once, and with a shutdown while machines have stopped
+reading. slow/pause.stet tries it with machines that end a job and then pause for eight minutes. The
+tests of a whole hour use a simulated clock.

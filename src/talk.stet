@@ -33,7 +33,8 @@ pub const options: listener.Options = listener.Options {
   // Otherwise a new machine would wait in line behind the long searches of other new ones.
   queues_new_callers: false,
   files_per_connection: 0,
-  // This leaves out a backlog, which the listener stops taking in if memory is short.
+  // This leaves out a backlog, which the listener stops taking in if memory is short. The moved
+  // centers of a wire of about a kilometer can just exceed it, at 4 bytes a marker.
   memory_per_connection: 256 << 10,
 }
 

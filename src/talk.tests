@@ -182,6 +182,7 @@ test "markers give way to zones, and otherwise stay put" {
     ("1000 400", w101_at("34.0 344.7 655.4 966.0")),
     ("1000 400 AVOID 43-300", w101_at("34.0 344.7 655.4 966.0")),
     ("1000 400 AVOID 970-1000 345-360 0-40 330-350", w101_at("49.0 321.0 655.4 961.0")),
+    ("1000 400 AVOID 330-360", w101_at("34.0 321.0 655.4 966.0")),
     ("1000 400 AVOID 35-55", w101_at("64.0 344.7 655.4 966.0")),
     ("1000 400 AVOID 35-60", w101_at("26.0 344.7 655.4 966.0")),
     ("600 300 AVOID 290-310", w101_at("34.0 281.0 566.0")),
