@@ -1,7 +1,12 @@
 # Notes
 
 ## Open questions about the spec
-None.
+- What should a wire get if its label has over 24 characters, and rules 1 to 4 leave no way to mark
+  it? With 30 characters, that's every wire from 91 to 119 mm: one centered marker isn't wholly
+  within 75 mm of the ends, and two don't fit. At a pitch of 100 mm or less, some longer wires have
+  no way either, such as 170 mm at a pitch of 75. The ticket for 32 characters doesn't mention them.
+  For now the rules stand, and such a wire gets `no_room`. To mark it, a rule would have to give,
+  most likely the word "whole" in rule 1.
 
 ## Rules that must always hold
 These hold with zones too.
@@ -19,6 +24,9 @@ These hold with zones too.
 8. All that a reply tells me about the shop's key is the check code of the label that I asked for.
 9. A machine that pauses for less than an hour carries on where it left off, and loses no reply.
 10. No part of a marker is ever printed inside a zone that I named. It may touch a zone's edge.
+11. My whole label, of up to 32 characters, is printed at the full size, and its check code is made
+    from all of it.
+12. A wire that can't be marked by these rules is refused. It's never marked in a way that breaks one.
 
 ## Other rules
 - A wire that gets two markers or more is refused if the pitch is less than a marker's width, even
@@ -29,6 +37,8 @@ These hold with zones too.
 - Unless a zone is in the way, a wire with two markers or more has 25 mm bare at each end, for
   stripping and for a terminal. It has more if the pitch requires that, since no marker is added just
   to keep the 25 mm. It has less only if the markers would otherwise overlap.
+- With or without zones, those 25 mm are 1.6 mm less for each character of the label past 24, down to
+  12.2 mm at 32.
 - Labels are case-sensitive, so `W101` and `w101` have different check codes.
 - A last request that has no newline isn't answered, since it may have been cut off.
 - A connection that's silent for an hour is closed with no message. So is one that reads none of a
