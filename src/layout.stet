@@ -11,15 +11,21 @@ pub const max_distance = max_distance_mm * tenths_per_mm
 // The first and the last marker lie wholly within this distance of their ends of the wire.
 pub const end_zone = 75 * tenths_per_mm
 
-// Where there's a choice, this much of each end is left bare, for stripping and for a terminal.
-pub const preferred_margin = 25 * tenths_per_mm
+// What's left bare at each end, for stripping and for a terminal, beside a marker of up to 50 mm.
+pub const full_margin = 25 * tenths_per_mm
 
 // A wire's length, or a pitch.
 pub type Distance = Int where 0 < it <= max_distance and it % 2 == 0
 
-// How much of the wire one marker covers. On a wire where two just fail to fit side by side, a
-// marker that's wider than 50 mm would reach out of the end zones.
-pub type Width = Int where 0 < it <= 50 * tenths_per_mm and it % 2 == 0
+// How much of the wire one marker covers. The widest is that of the longest label.
+pub type Width = Int where 0 < it <= 628 and it % 2 == 0
+
+// Where there's a choice, this much of each end is left bare. A marker that wouldn't fit in an end
+// zone beside the full margin takes its extra width out of that.
+pub fn preferred_margin(width: Width) -> Int { min(full_margin, end_zone - width) }
+
+// The same in README.md's words, for claims: 25 mm, less a marker's width past 50 mm.
+pub spec fn wanted_bare(width: Int) -> Int { 250 - max(width - 500, 0) }
 
 pub type Refusal = wire_too_short | pitch_too_small | no_room
 
@@ -75,16 +81,31 @@ pub spec fn is_too_short_for_two(length: Int, width: Int) -> Bool {
   length - 2 * width < 2 * 250 and length / 2 + width / 2 <= 750
 }
 
+// This many markers fit on the wire side by side, and at full pitches they reach both end zones.
+pub spec fn can_span(length: Int, pitch: Int, width: Int, count: Int) -> Bool {
+  count >= 2 and count * width <= length <= (count - 1) * pitch + 2 * 750 - width
+}
+
 // Places as few markers as the rules allow, and leaves both ends of the wire equally bare.
 pub fn lay_out(length: Distance, pitch: Distance, width: Width) -> Layout {
   // The claims spell out the 75 mm and the 25 mm, so that a slip in a constant can't change them
   // too.
 
-  // A wire is refused only if a marker would have to hang off it, or overlap the next, and the
-  // refusal says which.
-  claim fails == (length < width or (not is_too_short_for_two(length, width) and pitch < width))
+  // A wire is refused only if the markers that it needs would have to hang off it, or overlap, and
+  // the refusal says why.
+  claim succeeds
+    == if is_too_short_for_two(length, width) {
+      width <= length
+    } else {
+      width <= pitch and any count: Int { can_span(length, pitch, width, count) }
+    }
+
   claim (fails :wire_too_short) == (length < width)
-  claim never (fails :no_room)
+  claim (fails :pitch_too_small)
+    == (width <= length and not is_too_short_for_two(length, width) and pitch < width)
+
+  // Markers of up to 50 mm never run out of room.
+  claim if fails :no_room { width > 500 }
 
   // A wire that's too short for two markers gets exactly one, centered. Any other gets more.
   claim if succeeds {
@@ -122,13 +143,13 @@ pub fn lay_out(length: Distance, pitch: Distance, width: Width) -> Layout {
   // Both ends are left equally bare.
   claim if succeeds { result.center(0) == length - result.center(result.count - 1) }
 
-  // With two markers or more, an end has over 25 mm bare only if every step is already a full
-  // pitch, and under 25 mm only if the markers already touch.
-  claim if succeeds and result.center(0) - width / 2 > 250 {
+  // With two markers or more, an end has more bare than is wanted only if every step is already a
+  // full pitch, and less only if the markers already touch.
+  claim if succeeds and result.center(0) - width / 2 > wanted_bare(width) {
     every i in 1..result.count { result.step_to(i) == pitch }
   }
 
-  claim if succeeds and result.center(0) - width / 2 < 250 {
+  claim if succeeds and result.center(0) - width / 2 < wanted_bare(width) {
     every i in 1..result.count { result.step_to(i) == width }
   }
 
@@ -140,7 +161,8 @@ pub fn lay_out(length: Distance, pitch: Distance, width: Width) -> Layout {
 
   if length < width { fail Refusal.wire_too_short }
 
-  two_crowd_the_ends = length < 2 * (width + preferred_margin)
+  margin = preferred_margin(width)
+  two_crowd_the_ends = length < 2 * (width + margin)
   one_serves_both_ends = length + width <= 2 * end_zone
   if two_crowd_the_ends and one_serves_both_ends { return Layout { count: 1, first: length / 2 } }
 
@@ -150,8 +172,11 @@ pub fn lay_out(length: Distance, pitch: Distance, width: Width) -> Layout {
   shortest_span = max(length + width - 2 * end_zone, width)
   steps = shortest_span.ceil_div(pitch)
 
+  // Fewer markers wouldn't reach both end zones, so there's no layout unless this many fit.
+  if (steps + 1) * width > length { fail Refusal.no_room }
+
   // The margins give way if the markers would overlap, or be farther apart than the pitch.
-  preferred_span = length - width - 2 * preferred_margin
+  preferred_span = length - width - 2 * margin
   span = preferred_span.clamp(steps * width, steps * pitch)
 
   Layout {

@@ -40,6 +40,26 @@ test "a marker is added only when the others can't reach the end zones" {
   expect centers(4310, 3000, 200) == [350, 2155, 3960]
 }
 
+test "a marker's width past 50 mm comes out of the bare ends" {
+  expect centers(10_000, 50_000, 500) == [500, 9500]
+  expect centers(10_000, 50_000, 516) == [492, 9508]
+  expect centers(10_000, 50_000, 628) == [436, 9564]
+}
+
+test "a wire is refused if one wide marker isn't near both ends, and two don't fit" {
+  expect centers(900, 4000, 596) == [450]
+  expect centers(each(910, 1000, 1190), 4000, 596) fails :no_room
+  expect centers(1200, 4000, 596) == [302, 898]
+  expect centers(1000, 590, 596) fails :pitch_too_small
+}
+
+test "a wire is refused if its pitch calls for more wide markers than fit" {
+  expect centers(1650, 750, 596) == [452, 1198]
+  expect centers(each(1660, 1700, 1780), 750, 596) fails :no_room
+  expect centers(1790, 750, 596) == [299, 895, 1491]
+  expect centers(1700, 800, 596) == [452, 1248]
+}
+
 test "more markers are spread between the same first and last centers, longer steps first" {
   spread = lay_out(9000, 4000, 180).spread(4)
   expect List.filled_by(spread.count, index => spread.center(index)) == [500, 3167, 5834, 8500]

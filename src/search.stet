@@ -7,7 +7,7 @@
 part proofs/search
 
 import ./choices { Choices }
-import ./layout { Distance, Layout, Width, end_zone, max_distance, preferred_margin }
+import ./layout { Distance, Layout, Width, end_zone, full_margin, max_distance, wanted_bare }
 import ./positions { Positions, Span, covers, is_as_near, within, without }
 import ./zone_rules { can_follow, is_clear, is_preferred, is_start_bare, is_valid }
 
@@ -19,7 +19,7 @@ pub data Wire { length: Distance, pitch: Distance, width: Width, zones: List<Zon
 // How much has to be left bare at each end of the wire.
 data Margins { start: Margin, end: Margin }
 
-type Margin = Int where it == 0 or it == preferred_margin
+type Margin = Int where 0 <= it <= full_margin
 
 // Returns the centers, or none if there's no valid layout. They aim to be evenly spaced between
 // the first and the last center of `plain`, which is the wire's layout without zones.
@@ -42,13 +42,14 @@ pub fn best_centers(wire: Wire, plain: Layout) -> List<u32>? {
   var choices = try choices_for(wire, margins)
 
   // An end is left bare only if that takes no extra marker.
-  bare_start = Margins { ..margins, start: preferred_margin }
+  margin = layout.preferred_margin(wire.width)
+  bare_start = Margins { ..margins, start: margin }
   if choices_for(wire, bare_start) is some(narrower) and narrower.count <= choices.count {
     margins = bare_start
     choices = narrower
   }
 
-  bare_end = Margins { ..margins, end: preferred_margin }
+  bare_end = Margins { ..margins, end: margin }
   if choices_for(wire, bare_end) is some(narrower) and narrower.count <= choices.count {
     margins = bare_end
     choices = narrower

@@ -53,9 +53,11 @@ fn model_pick(wire: Wire, rows: [List<Bool>], bare: Int, aims: [Int]) -> List<In
 
 fn model_centers(wire: Wire, plain: Layout) -> List<Int>? {
   half = wire.width / 2
+  label_size = (wire.width - 20) / 16 - 6
+  bare = 250 - 16 * max(label_size - 24, 0)
   clear = List.filled_by(wire.length + 1, at => is_clear_in_model(wire, at))
   lasts = List.filled_by(clear.size, at => clear[at] and wire.length - (at - half) <= 750)
-  bare_lasts = List.filled_by(clear.size, at => lasts[at] and wire.length - (at + half) >= 250)
+  bare_lasts = List.filled_by(clear.size, at => lasts[at] and wire.length - (at + half) >= bare)
 
   var rows: List<List<Bool>> = [lasts], bare_rows: List<List<Bool>> = [bare_lasts]
   for count in 2..=wire.length / wire.width {
@@ -63,7 +65,7 @@ fn model_centers(wire: Wire, plain: Layout) -> List<Int>? {
     bare_rows.push(one_marker_earlier(wire, clear, bare_rows[count - 2]))
 
     aims = model_aims(plain, count)
-    for bare_start in [250, 0] {
+    for bare_start in [bare, 0] {
       if model_pick(wire, bare_rows, bare_start, aims) is some(centers) { return centers }
       if model_pick(wire, rows, bare_start, aims) is some(centers) { return centers }
     }
@@ -78,7 +80,7 @@ fn found_centers(wire: Wire, plain: Layout) -> List<Int>? {
 
 // Draws a wire of up to 450 mm. Half have a pitch close to the width, where there's least choice.
 fn draw_wire(edit rng: random.Rng) -> Wire {
-  width = 132 + 16 * rng.below(24)
+  width = 132 + 16 * rng.below(32)
   length_mm = 151 + rng.below(300)
   pitch_mm = width.ceil_div(10) + rng.below(if rng.below(2) == 0 { 8 } else { 120 })
   longest_zone_mm = max(pitch_mm - width / 10, 1)
@@ -93,16 +95,23 @@ fn draw_wire(edit rng: random.Rng) -> Wire {
 test "the search agrees with a model that tries every position" (seed: u64) {
   var rng = random.new(seed)
   wire = draw_wire(edit rng)
-  plain = layout.lay_out(wire.length, wire.pitch, wire.width)
+  plain = layout.lay_out(wire.length, wire.pitch, wire.width) catch refusal {
+    // The model has to find no layout either, whatever it aims for.
+    any_aims = layout.lay_out(wire.length, wire.length, wire.width)
+    expect refusal is :no_room and model_centers(Wire { ..wire, zones: [] }, any_aims) is none
+    return
+  }
+
   expect found_centers(wire, plain) == model_centers(wire, plain)
 }
 
-// Takes millimeters, for a marker that's 18 mm wide, and returns tenths.
-fn search_mm(length: Int, pitch: Int, zones: [(Int, Int)]) -> List<Int>? {
+// Takes millimeters, for a marker that's 18 mm wide unless `width` gives tenths, and returns
+// tenths.
+fn search_mm(length: Int, pitch: Int, zones: [(Int, Int)], width: Width = 180) -> List<Int>? {
   wire = Wire {
     length: 10 * length,
     pitch: 10 * pitch,
-    width: 180,
+    width,
     zones: zones.map(((from, to)) => Zone { from: 10 * from, to: 10 * to }),
   }
 
@@ -124,6 +133,13 @@ test "no marker is added to leave an end bare" {
 
 test "where only one end can be left bare, it's the start" {
   expect search_mm(100, 400, [(44, 60)]) == [340, 690]
+}
+
+// These markers leave 15.4 mm bare. The first two wires have layouts that are nearer their aims.
+test "wide markers leave their narrower bare ends if they can, and otherwise move outward" {
+  expect search_mm(200, 80, [(135, 140)], width: 596) == [452, 1048, 1698]
+  expect search_mm(200, 115, [(60, 65)], width: 596) == [302, 952, 1548]
+  expect search_mm(400, 400, [(74, 80), (320, 330)], width: 596) == [442, 3598]
 }
 
 test "a clear stretch has to hold two whole markers if both are needed to cross its zones" {

@@ -1,7 +1,8 @@
 // What README.md says of a layout with zones, in tenths of a millimeter. Only claims use this.
 //
-// It spells out the 75 mm and the 25 mm, so that a slip in a constant can't change it too.
-import ./layout { Layout }
+// It spells out the 75 mm, as `wanted_bare` does the 25 mm, so that a slip in a constant can't
+// change it too.
+import ./layout { Layout, wanted_bare }
 import ./positions { is_as_near }
 import ./search { Wire }
 
@@ -27,11 +28,12 @@ pub spec fn is_valid(wire: Wire, centers: [u32]) -> Bool {
 }
 
 pub spec fn is_start_bare(wire: Wire, centers: [u32]) -> Bool {
-  centers.size >= 1 and centers[0] - wire.width / 2 >= 250
+  centers.size >= 1 and centers[0] - wire.width / 2 >= wanted_bare(wire.width)
 }
 
 pub spec fn is_end_bare(wire: Wire, centers: [u32]) -> Bool {
-  centers.size >= 1 and centers[centers.size - 1] + wire.width / 2 <= wire.length - 250
+  centers.size >= 1
+    and centers[centers.size - 1] + wire.width / 2 <= wire.length - wanted_bare(wire.width)
 }
 
 // One of `count` centers that are spread evenly from the plain layout's first center to its last,

@@ -218,8 +218,9 @@ spec fn is_picked(wire: Wire, choices: Choices, aims: Layout, centers: [u32]) ->
 spec fn covers_rival(wire: Wire, margins: Margins, choices: Choices, other: [u32]) -> Bool {
   choices.count <= other.size
     and if choices.count == other.size {
-      (if is_start_bare(wire, other) { margins.start == 250 })
-        and (if fits(wire, Margins { ..margins, end: 250 }, other) { margins.end == 250 })
+      bare = wanted_bare(wire.width)
+      (if is_start_bare(wire, other) { margins.start == bare })
+        and (if fits(wire, Margins { ..margins, end: bare }, other) { margins.end == bare })
         and if fits(wire, margins, other) { has_tail_of(choices, other) }
     }
 }
@@ -234,6 +235,8 @@ proof fn picked_is_preferred(
   other: [u32],
 ) {
   require plain.count >= 1, ours.size == choices.count, aims.count == choices.count
+  require margins.start == 0 or margins.start == wanted_bare(wire.width)
+  require margins.end == 0 or margins.end == wanted_bare(wire.width)
   require fits(wire, margins, ours), is_picked(wire, choices, aims, ours)
   require every i in 0..aims.count { aims.center(i) == zone_rules.aim(plain, aims.count, i) }
   require is_valid(wire, other), covers_rival(wire, margins, choices, other)
