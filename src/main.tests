@@ -40,10 +40,10 @@ test "a long label gets two markers as soon as one wouldn't be within 75 mm of b
     expect send("a", "MARK {label} 107 400\n")
       == "OK 2 43.6\n31.7 {label} XRKZT\n75.3 {label} XRKZT\n"
 
-    longest = "ABCDEFGHIJKLMNOPQRSTUVWX"
-    expect send("a", "MARK {longest} 100 400\n") == "OK 1 50.0\n50.0 {longest} JGD5R\n"
-    expect send("a", "MARK {longest} 101 400\n")
-      == "OK 2 50.0\n25.5 {longest} JGD5R\n75.5 {longest} JGD5R\n"
+    longer = "ABCDEFGHIJKLMNOPQRSTUVWX"
+    expect send("a", "MARK {longer} 100 400\n") == "OK 1 50.0\n50.0 {longer} JGD5R\n"
+    expect send("a", "MARK {longer} 101 400\n")
+      == "OK 2 50.0\n25.5 {longer} JGD5R\n75.5 {longer} JGD5R\n"
   })
 }
 
@@ -54,7 +54,11 @@ test "a refused wire gets one line, and the connection goes on" {
     ("MARK W101 100 10", "ERR pitch_too_small the marker is 18.0 mm wide"),
     ("MARK W101 900 17", "ERR pitch_too_small the marker is 18.0 mm wide"),
     ("MARK W101 900", "ERR bad_fields expected MARK LABEL LENGTH PITCH"),
-    ("MARK Wé 900 400", "ERR bad_label a label is 1 to 24 printable ASCII characters"),
+    ("MARK Wé 900 400", "ERR bad_label a label is 1 to 32 printable ASCII characters"),
+    (
+      "MARK ABCDEFGHIJKLMNOPQRSTUVWXYZ0123456 1000 400",
+      "ERR bad_label a label is 1 to 32 printable ASCII characters",
+    ),
     ("MARK W101 0 400", "ERR bad_length a length is a whole number of mm from 1 to 1000000"),
     ("MARK W101 900 0", "ERR bad_pitch a pitch is a whole number of mm from 1 to 1000000"),
   )
@@ -80,10 +84,63 @@ test "a line of 1024 bytes is answered, with either ending" {
   with_server(() => { expect send("a", line) == "OK 1 18.0\n17.5 W101 F8D19\n" })
 }
 
-test "the longest label makes a marker of 50 mm" {
+test "a label of 24 characters makes a marker of 50 mm" {
   label = "~".repeat(24)
   with_server(() => {
     expect send("a", "MARK {label} 99 400\n") == "OK 1 50.0\n49.5 {label} 7NYKV\n"
+  })
+}
+
+// The reply that has a marker of this width and text at each of these centers.
+fn markers_at(centers: Str, width: Str, text: Str) -> Text {
+  lines = centers.words().map(center => "{center} {text}\n")
+  "OK {lines.size} {width}\n" + lines.join("")
+}
+
+test "a label of up to 32 characters is printed whole, with a code that's made from all of it" {
+  (label, code, width, centers) = each(
+    ("ABCDEFGHIJKLMNOPQRSTUVWX", "JGD5R", "50.0", "50.0 350.0 650.0 950.0"),
+    ("ABCDEFGHIJKLMNOPQRSTUVWXY", "YK5EH", "51.6", "49.2 349.8 650.3 950.8"),
+    ("ABCDEFGHIJKLMNOPQRSTUVWXYZ012345", "SANPM", "62.8", "43.6 347.9 652.2 956.4"),
+    ("ABCDEFGHIJKLMNOPQRSTUVWXYZ012346", "FG03X", "62.8", "43.6 347.9 652.2 956.4"),
+  )
+  with_server(() => {
+    expect send("a", "MARK {label} 1000 400\n") == markers_at(centers, width, "{label} {code}")
+  })
+}
+
+const panel_label = "=A1+CAB2-X12:14/=A1+CAB3-K3:A1"
+
+test "a panel label is laid out like any other, with 15.4 mm bare" {
+  (fields, centers) = each(
+    ("1000 400", "45.2 348.4 651.6 954.8"),
+    ("60 400", "30.0"),
+    ("90 400", "45.0"),
+    ("120 400", "30.2 89.8"),
+    ("200 400", "45.2 154.8"),
+    ("1000 400 AVOID 330-360", "45.2 389.8 651.6 954.8"),
+    ("1000 400 AVOID 0-15 985-1000", "45.2 348.4 651.6 954.8"),
+  )
+  with_server(() => {
+    expect send("a", "MARK {panel_label} {fields}\n")
+      == markers_at(centers, "59.6", "{panel_label} N0BVQ")
+  })
+}
+
+test "a panel wire that can't be marked is refused, and the connection goes on" {
+  (fields, code) = each(
+    ("59 400", "wire_too_short"),
+    ("1000 59", "pitch_too_small"),
+    ("100 59", "pitch_too_small"),
+    ("91 400", "no_room"),
+    ("119 400", "no_room"),
+    ("170 75", "no_room"),
+    ("100 400 AVOID 0-1", "no_room"),
+    ("1000 400 AVOID 0-16", "no_room"),
+  )
+  with_server(() => {
+    expect send("a", "MARK {panel_label} {fields}\nMARK W101 35 400\n")
+      == "ERR {code} the marker is 59.6 mm wide\nOK 1 18.0\n17.5 W101 F8D19\n"
   })
 }
 

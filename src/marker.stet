@@ -3,7 +3,7 @@ import ./check_code { ShopKey }
 import ./layout { Width }
 
 // With a space and the check code, this many characters fill the widest marker.
-pub const max_label_size = 24
+pub const max_label_size = 32
 
 // These are in tenths of a millimeter. The clear space keeps adjacent markers' text apart.
 const character_width = 16
@@ -19,6 +19,9 @@ pub fn Marker.new(label: Label, key: ShopKey) -> Marker {
 
   // The room that's set aside is enough for all that's printed: 1.6 mm a character, and 2 mm clear.
   claim result.width == 16 * result.text.size + 20
+
+  // The bare ends are 25 mm, less 1.6 mm for each character of the label past 24.
+  claim layout.wanted_bare(result.width) == 250 - 16 * max(label.size - 24, 0)
 
   text = "{label} {key.code_for(label)}"
   Marker { text, width: text.size * character_width + 2 * clear_space }

@@ -65,7 +65,7 @@ spec fn first_problem(words: [List<u8>]) -> BadRequest? {
 }
 
 spec fn is_label(word: [u8]) -> Bool {
-  1 <= word.size <= 24 and every c in word { '!' <= c <= '~' }
+  1 <= word.size <= 32 and every c in word { '!' <= c <= '~' }
 }
 
 spec fn is_number(word: [u8]) -> Bool {

@@ -6,7 +6,7 @@ test "a request's numbers are read as millimeters" {
 test "the smallest and the largest values are accepted" {
   expect parse_request("MARK ! 1 1") == Request { label: "!", length: 10, pitch: 10 }
 
-  label = "~".repeat(24)
+  label = "~".repeat(32)
   expect parse_request("MARK {label} 1000000 1000000")
     == Request { label, length: 10_000_000, pitch: 10_000_000 }
 }
@@ -17,8 +17,13 @@ test "a line that isn't a whole request is rejected" {
 }
 
 test "a label that can't be printed is rejected" {
-  label: List<u8> = each(List.filled(25, u8('W')), copy "Wé".bytes, ['W', 0], [127], [255])
-  expect parse_request(concat(["MARK ", label, " 900 300"])) fails :bad_label
+  label: List<u8> = each(List.filled(33, u8('W')), copy "Wé".bytes, ['W', 0], [127], [255])
+  expect parse_request(concat([
+    "MARK ",
+    label,
+    " 900 300",
+    each("", " AVOID 0-5"),
+  ])) fails :bad_label
 }
 
 test "a number that isn't a whole count of millimeters in range is rejected" {

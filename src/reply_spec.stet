@@ -77,7 +77,7 @@ pub spec fn rejection(problem: BadRequest) -> [u8] {
   match problem {
     :unknown_command => "ERR unknown_command expected MARK LABEL LENGTH PITCH\n"
     :bad_fields => "ERR bad_fields expected MARK LABEL LENGTH PITCH\n"
-    :bad_label => "ERR bad_label a label is 1 to 24 printable ASCII characters\n"
+    :bad_label => "ERR bad_label a label is 1 to 32 printable ASCII characters\n"
     :bad_length => "ERR bad_length a length is a whole number of mm from 1 to 1000000\n"
     :bad_pitch => "ERR bad_pitch a pitch is a whole number of mm from 1 to 1000000\n"
     :bad_zone => "ERR bad_zone expected 1 to 16 zones FROM-TO, in whole mm on the wire\n"

@@ -101,8 +101,14 @@ fn expect_reply(lines: [Str], wire: Wire) -> Int {
   ["OK", count_word, width_word] = lines[0].words().list() else {
     if length < width {
       expect lines[0].starts_with("ERR wire_too_short ")
+    } else if pitch < width {
+      expect lines[0].starts_with("ERR pitch_too_small ") and not gets_one
     } else {
-      expect lines[0].starts_with("ERR pitch_too_small ") and not gets_one and pitch < width
+      // Even as many markers as fit on the wire can't reach both end zones.
+      most = length / width
+      farthest_center = 750 - width / 2 + (most - 1) * pitch
+      expect lines[0].starts_with("ERR no_room ") and not gets_one and wire.label.size > 24
+      expect farthest_center - width / 2 < length - 750
     }
 
     return 1
@@ -122,26 +128,27 @@ fn expect_reply(lines: [Str], wire: Wire) -> Int {
   expect centers[count - 1] - width / 2 >= length - 750
   for i in 1..count { expect width <= centers[i] - centers[i - 1] <= pitch }
   expect centers[0] == length - centers[count - 1]
-  if count >= 2 { expect_even_spacing(centers, width, pitch) }
+  wanted_bare = 250 - 16 * max(wire.label.size - 24, 0)
+  if count >= 2 { expect_even_spacing(centers, width, pitch, wanted_bare) }
   count + 1
 }
 
-// Expects even steps, which leave 25 mm bare unless they can't be any longer, or any shorter.
-fn expect_even_spacing(centers: [Int], width: Int, pitch: Int) {
+// Expects even steps, which leave this much bare unless they can't be any longer, or any shorter.
+fn expect_even_spacing(centers: [Int], width: Int, pitch: Int, wanted_bare: Int) {
   steps = List.filled_by(centers.size - 1, i => centers[i + 1] - centers[i]).sorted()
   (shortest, longest) = (steps[0], steps[steps.size - 1])
   expect longest - shortest <= 1
 
   bare = centers[0] - width / 2
-  if bare > 250 { expect shortest == pitch }
-  if bare < 250 { expect longest == width }
+  if bare > wanted_bare { expect shortest == pitch }
+  if bare < wanted_bare { expect longest == width }
 }
 
-// The markers for these labels are 13.2, 18 and 50 mm wide. Every length up to 260 mm takes in the
-// shortest wire for one marker, for two, and for three.
+// The markers for these labels are 13.2, 18, 50, 51.6 and 62.8 mm wide. Every length up to 260 mm
+// takes in the shortest wire for one marker, for two, and for three.
 test "machines that send wires of edge-case lengths at once each get their own markers" {
-  pitch = each(13, 14, 17, 18, 49, 50, 51, 75, 100, 1_000_000)
-  jobs = ["A", "W101", "~".repeat(24)].map(label => {
+  pitch = each(13, 14, 17, 18, 49, 50, 51, 52, 62, 63, 75, 100, 1_000_000)
+  jobs = ["A", "W101", "~".repeat(24), "~".repeat(25), "~".repeat(32)].map(label => {
     (label, List.filled_by(260, i => Wire { label, length: i + 1, pitch }))
   })
 
@@ -156,7 +163,7 @@ test "machines that send wires of edge-case lengths at once each get their own m
 
 type WireLength = Int where 1 <= it <= 20_000
 type WirePitch = Int where 1 <= it <= 2000
-type LabelSize = Int where 1 <= it <= 24
+type LabelSize = Int where 1 <= it <= 32
 
 test "any wire gets a right reply" (size: LabelSize, length: WireLength, pitch: WirePitch) {
   wire = Wire { label: "W".repeat(size), length, pitch }
