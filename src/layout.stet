@@ -174,6 +174,7 @@ pub fn lay_out(length: Distance, pitch: Distance, width: Width) -> Layout {
 
   // Fewer markers wouldn't reach both end zones, so there's no layout unless this many fit.
   if (steps + 1) * width > length { fail Refusal.no_room }
+  prove can_span(length, pitch, width, steps + 1)
 
   // The margins give way if the markers would overlap, or be farther apart than the pitch.
   preferred_span = length - width - 2 * margin

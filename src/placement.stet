@@ -111,6 +111,15 @@ pub fn place(wire: Wire) -> Placement {
   claim never panics
   claim terminates
 
+  // A wire that has a valid layout has a plain one too.
+  prove every centers: List<u32> {
+    if is_valid(wire, centers) {
+      layout.can_span(wire.length, wire.pitch, wire.width, centers.size)
+    }
+  } by {
+    steps_add_up(wire, centers, centers.size - 1)
+  }
+
   plain = layout.lay_out(wire.length, wire.pitch, wire.width)
   if not wire.zones.any(zone => has_marker_in(plain, wire.width, zone)) { return :plain(plain) }
 
@@ -118,6 +127,15 @@ pub fn place(wire: Wire) -> Placement {
   if plain.count == 1 { fail Refusal.no_room }
 
   :moved(search.best_centers(wire, plain) else fail Refusal.no_room)
+}
+
+proof fn steps_add_up(wire: Wire, centers: [u32], steps: Int) {
+  require is_valid(wire, centers), 0 <= steps < centers.size
+  decreases steps
+
+  claim steps * wire.width <= centers[steps] - centers[0] <= steps * wire.pitch
+
+  if steps > 0 { steps_add_up(wire, centers, steps - 1) }
 }
 
 fn has_marker_in(plain: Layout, width: layout.Width, zone: Zone) -> Bool {
