@@ -55,6 +55,7 @@ pub fn best_centers(wire: Wire, plain: Layout) -> List<u32>? {
     choices = narrower
   }
 
+  // The margins and the choices have now settled the first three steps of the order of preference.
   prove every other: List<u32> {
     if is_valid(wire, other) { covers_rival(wire, margins, choices, other) }
   }
@@ -65,6 +66,7 @@ pub fn best_centers(wire: Wire, plain: Layout) -> List<u32>? {
   prove every other: List<u32> {
     if is_valid(wire, other) { is_preferred(wire, plain, centers, other) }
   } by {
+    // Picking the nearest choice for each marker in turn settles the fourth.
     picked_is_preferred(wire, plain, margins, choices, aims, centers, other)
   }
 
