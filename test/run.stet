@@ -1,6 +1,6 @@
-// Tries the built server on real sockets: the largest reply, the largest job that's written before
-// any reading, many machines at once, the longest wire with zones, and a shutdown in the middle of
-// a reply.
+// Tries the built server on real sockets: the largest reply, the longest label, the largest job
+// that's written before any reading, many machines at once, the longest wire with zones, and a
+// shutdown in the middle of a reply.
 //
 // It runs in an empty folder, with the program's path in PROGRAM and a free port in PORT.
 import conns { Conns }
@@ -46,6 +46,19 @@ fn try_the_largest_reply(port: net.Port) {
 
   replies = exchange(port, List.filled_by(20, _ => "MARK A 1000000 14\n"))
   if replies.any(reply => reply != expected) { panic("a wrong reply for the longest wire") }
+}
+
+// The same wire, with the widest marker at its smallest pitch. The zone is within the bare end.
+fn try_the_longest_label(port: net.Port) {
+  label = "ABCDEFGHIJKLMNOPQRSTUVWXYZ012345"
+  var expected = "OK 15873 62.8\n"
+  for i in 0..15_873 {
+    tenths = 436 + 629 * i + min(i, 15_640)
+    expected.add("{tenths / 10}.{tenths % 10} {label} SANPM\n")
+  }
+
+  replies = exchange(port, ["MARK {label} 1000000 63\n", "MARK {label} 1000000 63 AVOID 0-12\n"])
+  if replies.any(reply => reply != expected) { panic("a wrong reply for the longest label") }
 }
 
 // Writes 8 MiB of requests, and only then reads their replies.
@@ -160,6 +173,7 @@ fn main() {
   if Exec.stream(server, :output)?.next() is none { panic("the server didn't start") }
 
   try_the_largest_reply(port)
+  try_the_longest_label(port)
   try_the_largest_backlog(port)
   try_many_machines(port)
   try_the_longest_wire_with_zones(port)
