@@ -17,14 +17,14 @@ A request is one line, ending in LF or CR LF:
     MARK LABEL LENGTH PITCH
     MARK LABEL LENGTH PITCH AVOID FROM-TO FROM-TO ...
 
-The label is 1 to 24 printable ASCII characters, with no spaces. The length and the pitch are whole
+The label is 1 to 32 printable ASCII characters, with no spaces. The length and the pitch are whole
 millimeters, from 1 to 1000000, written in digits alone, and leading zeros are allowed. Any run of
 spaces, tabs, CRs or form feeds separates two words, and is ignored at either end of the line.
 `AVOID` names stretches to keep the markers off, as [Zones](#zones) describes.
 
 A client may send many requests without waiting, and the replies come in the same order. It may write
-8 MiB of requests, which is over 170,000 wires, before it reads any reply. With a larger job, or a
-server that's short of memory, it has to read while it writes.
+8 MiB of requests, which is over 150,000 wires without zones, before it reads any reply. With a larger
+job, or a server that's short of memory, it has to read while it writes.
 
 A machine may pause, and may read its replies as it cuts. Its connection is closed when it has been
 silent for an hour, or has read none of a waiting reply for an hour. It may also close its
@@ -53,7 +53,7 @@ An error is one line, `ERR CODE MESSAGE`.
 |-|-|-|
 | `wire_too_short` | The wire is shorter than one marker | stays open |
 | `pitch_too_small` | Markers at this pitch would overlap | stays open |
-| `no_room` | The zones leave no way to mark the wire | stays open |
+| `no_room` | The zones, or a [long label](#long-labels), leave no way to mark the wire | stays open |
 | `bad_label`, `bad_length`, `bad_pitch` | That field isn't as described above | stays open |
 | `bad_zone` | `AVOID` is followed by no zone, by over 16, or by a bad one | stays open |
 | `bad_fields` | `MARK` isn't followed by exactly three fields, or by three and then `AVOID` | stays open |
@@ -73,6 +73,24 @@ these are true:
 So `W101` gets one marker up to 85 mm, and two from 86 mm. The 75 mm comes first, so a long label on
 a wire of just over 100 mm still gets two markers with little bare. With 24 characters, a wire of
 101 mm has only 0.5 mm bare at each end.
+
+## Long labels
+A label of over 24 characters is printed whole, at the full size, and its extra width comes out of
+the bare ends. Wherever this page says 25 mm bare, such a label has 1.6 mm less for each character
+past 24. That's 23.4 mm at 25 characters, and 12.2 mm at 32.
+
+Its marker is over 50 mm wide, so some wires can't be marked at all: the markers that it takes to be
+within 75 mm of both ends, at that pitch, don't fit on the wire. Those get `no_room`, even without
+zones. At any pitch, that's wires of 99 to 103 mm with 25 characters, 91 to 119 mm with 30, and 88 to
+125 mm with 32. At a pitch of 100 mm or less it can be longer wires too, and a longer pitch cures
+those.
+
+    > MARK =A1+CAB2-X12:14/=A1+CAB3-K3:A1 200 400
+    < OK 2 59.6
+    < 45.2 =A1+CAB2-X12:14/=A1+CAB3-K3:A1 N0BVQ
+    < 154.8 =A1+CAB2-X12:14/=A1+CAB3-K3:A1 N0BVQ
+    > MARK =A1+CAB2-X12:14/=A1+CAB3-K3:A1 100 400
+    < ERR no_room the marker is 59.6 mm wide
 
 ## Zones
 A marker is lost on a stretch that's later stripped or covered, so a request may end in `AVOID` and
@@ -134,8 +152,9 @@ accepts:
 - Markers are evenly spaced, to within 0.1 mm, and both ends are equally bare. With two markers or
   more, each end has 25 mm bare. It has more only if the markers are already a full pitch apart, and
   less only if they already touch.
-- It's refused exactly when the wire is shorter than a marker, or when it isn't too short
-  for two and the pitch is less than a marker's width. The error says which, whatever the zones.
+- It's refused exactly when the wire is shorter than a marker, or when it isn't too short for two
+  and either the pitch is less than a marker's width or the markers that it needs don't fit. The
+  error says which, whatever the zones. The last never happens with 24 characters or fewer.
 
 **Markers that give way to zones:**
 - They take the valid layout that the four steps above keep.
@@ -143,8 +162,9 @@ accepts:
 - The search always ends.
 
 **The marker and the key:**
-- A marker's text is the label, a space and that label's check code. Its width is 1.6 mm for each
-  character, plus 2 mm.
+- A marker's text is the whole label, a space and that label's check code. Its width is 1.6 mm for
+  each character, plus 2 mm.
+- The 25 mm bare in the promises above is 1.6 mm less for each character of the label past 24.
 - The check code is exactly the function of the key's bytes and the label that's described above.
 - A key is accepted exactly when it's 32 hex digits, and every code is made under the 16 bytes that
   `SHOP_KEY` spells.
@@ -182,7 +202,7 @@ that it's given to send.
 - That the key's hex digits aren't logged.
 - That the check codes match those of a separate implementation of SipHash.
 
-test/run.stet tries the built server with the largest reply, with a job of 8 MiB, with 200 machines,
-with 30 of the longest wires with zones at once, and with a shutdown while machines have stopped
-reading. slow/pause.stet tries it with machines that end a job and then pause for eight minutes. The
-tests of a whole hour use a simulated clock.
+test/run.stet tries the built server with the largest reply, with the longest label, with a job of
+8 MiB, with 200 machines, with 30 of the longest wires with zones at once, and with a shutdown while
+machines have stopped reading. slow/pause.stet tries it with machines that end a job and then pause
+for eight minutes. The tests of a whole hour use a simulated clock.
