@@ -147,24 +147,27 @@ accepts:
 - A wire that can be marked by these rules is never refused.
 
 **The plain layout,** which a wire gets unless one of its markers would be in a zone:
-- An end has less than 25 mm bare only if one centered marker would leave less than that too, or
-  wouldn't be within 75 mm of both ends.
-- Markers are evenly spaced, to within 0.1 mm, and both ends are equally bare. With two markers or
-  more, each end has 25 mm bare. It has more only if the markers are already a full pitch apart, and
-  less only if they already touch.
-- It's refused exactly when the wire is shorter than a marker, or when it isn't too short for two
-  and either the pitch is less than a marker's width or the markers that it needs don't fit. The
-  error says which, whatever the zones. The last never happens with 24 characters or fewer.
+- Markers are evenly spaced, to within 0.1 mm, and both ends are equally bare.
+- With two markers or more, each end has 25 mm bare, or [less for a long label](#long-labels). It has
+  more than that only if the markers are already a full pitch apart, and less only if they already
+  touch.
+- If one centered marker would leave that much bare, and be within 75 mm of both ends, the wire gets
+  at least that much bare.
+- A wire is refused in just these cases, with the first error that applies, whatever its zones:
+  - `wire_too_short`: it's shorter than a marker.
+  - `pitch_too_small`: it needs two markers or more, and the pitch is less than a marker's width.
+  - `no_room`: the markers that it needs don't fit on it. That takes a label of over 24 characters.
 
 **Markers that give way to zones:**
-- They take the valid layout that the four steps above keep.
-- If there's none, or the wire is too short for two markers, the error is `no_room`.
-- The search always ends.
+- They take the valid layout that the four steps under [Zones](#zones) choose. That may leave
+  nothing bare at an end.
+- If there's no valid layout, or the wire is too short for two markers, the error is `no_room`.
+- The search for that layout always ends.
 
 **The marker and the key:**
 - A marker's text is the whole label, a space and that label's check code. Its width is 1.6 mm for
   each character, plus 2 mm.
-- The 25 mm bare in the promises above is 1.6 mm less for each character of the label past 24.
+- The 25 mm that a layout tries to leave bare is 1.6 mm less for each character of the label past 24.
 - The check code is exactly the function of the key's bytes and the label that's described above.
 - A key is accepted exactly when it's 32 hex digits, and every code is made under the 16 bytes that
   `SHOP_KEY` spells.
@@ -178,14 +181,16 @@ accepts:
 - The reply has the count, the width, and each position once, in order and to the right tenth, with
   the marker's text. src/reply_spec.stet spells out its bytes.
 - The line gets that whole reply, once, before the next line is read, and nothing else is sent in
-  between. That's unless sending fails, or the connection is given up while a wire with zones that's
-  over 1,000 pitches long is being placed. Of these replies, only `unknown_command` closes the
-  connection.
+  between.
+- Of these replies, only `unknown_command` closes the connection.
 
 No overflow or bad index in this project's code can crash a connection.
 
-The proofs stop at Stet's listener. They begin with the lines that it reads, and end with the bytes
-that it's given to send.
+**Where the proofs stop:**
+- They begin with the lines that Stet's listener reads, and end with the bytes that it's given to
+  send. A broken connection, a shutdown or a lack of memory can still cut a reply off.
+- For a wire that has zones and is over 1,000 pitches long, they show that any reply is the right
+  one. That such a wire gets a reply at all, rather than a dropped connection, is only tested.
 
 ## What's only tested
 - That the server starts, hands each connection to the proved code, and exits with the right code.
@@ -194,6 +199,8 @@ that it's given to send.
 - Serving many machines at once, including ones that stall or vanish, and that a reply which is cut
   off is right as far as it goes.
 - That the longest wire with 16 zones is answered within 2 s, and doesn't hold up other machines.
+  Wires with zones that are over 1,000 pitches long do wait for each other, so many at once take
+  longer.
 - That a client can write 8 MiB of requests before it reads.
 - That a machine which pauses for less than an hour, or reads slowly, gets every reply.
 - That a finished connection is kept until its last replies have arrived.
