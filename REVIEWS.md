@@ -1,5 +1,46 @@
 # Reviews
 
+## 2027-01-07, second review, at 43ab3c8 (the same code as below)
+**No bug found.** This looked where the review below didn't, again on the built server.
+
+### What was tried
+- **A real hour:** 54 connections, over 65 minutes. After a pause of 59 minutes, each got every
+  reply, whether it had been idle, was in the middle of a line, or had up to 7.7 MB of replies
+  waiting. So did those that read 110 bytes a second, or paused twice for 32 minutes. Silent ones
+  were closed at 3,600 s. One that left 7.7 MB unread for over an hour was reset.
+- **An unplugged machine,** imitated by a client socket that drops every packet: an idle one was
+  dropped after 192 s, and one with replies waiting after 16 to 18 minutes. Those that came back
+  after 30 or 60 s lost nothing.
+- **Little to run on:** `STET_MEMORY` of 16, 64 and 256 MB with up to 200 machines, 64 file
+  descriptors, and one core. The server stayed up and sent no wrong byte, but see 7 below.
+- **Long wires with zones, refusals included:** 25,280 requests of up to 1 km matched a brute-force
+  model of README.md's "Zones" in every center, given the server's own plain reply. Of those, 7,636
+  had moved markers, and 13,625 were refused for their zones. A hunt for the slowest search tried
+  38,000 wires of 1 km, and none took over 0.1 s of processor time.
+- **Streams:** first lines that resemble HTTP, split at every byte, and every byte value in a first
+  line. Jobs of 230 and 615 MB on one connection took under 12 MB, and didn't hold up another
+  machine. 20,000 connections that hung up at once left no socket or memory behind.
+- **Restarts:** on the same port after SIGKILL, SIGHUP and SIGTERM in the middle of a job, and a
+  server that was suspended for 25 s during a job with long searches.
+
+Not tried: a real network, and a client that isn't on Linux.
+
+### For the owner to decide
+README.md names each of these, so none is a bug, but each could hurt a user. They add to the six
+below.
+
+7. **A server that's short of memory resets machines in the middle of a job,** with no `busy`. With
+   `STET_MEMORY=64M`, 200 machines each asked for four 1 km wires with zones, and paused for 10 s.
+   Of the 126 that were let in, 3 were reset. With 16 MB, so were 2 of 16 planners with jobs of 8 MiB.
+   None was with 256 MB. README.md doesn't say how much memory is enough.
+8. **A mistyped key goes unnoticed until a wire is scanned.** Restarted with the sample key's last
+   digit as `e`, the server answers `MARK W101 35 400` with `OK` and `99GSJ` in place of `F8D19`. It
+   also takes the published sample key with no warning. Asking for a known label after each start
+   would catch both.
+9. **A small zone in the middle of a short wire makes it unmarkable, though two markers would fit.**
+   `MARK W101 80 400 AVOID 38-42` gets `no_room`, since its one marker has to be centered. With 86 in
+   place of 80, it gets two markers.
+
 ## 2027-01-07, at d0c6555 (labels of up to 32 characters)
 **No bug found.**
 
