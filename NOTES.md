@@ -1,13 +1,5 @@
 # Notes
 
-## Open questions about the spec
-- What should a wire get if its label has over 24 characters, and rules 1 to 4 leave no way to mark
-  it? With 30 characters, that's every wire from 91 to 119 mm: one centered marker isn't wholly
-  within 75 mm of the ends, and two don't fit. At a pitch of 100 mm or less, some longer wires have
-  no way either, such as 170 mm at a pitch of 75. The ticket for 32 characters doesn't mention them.
-  For now the rules stand, and such a wire gets `no_room`. To mark it, a rule would have to give,
-  most likely the word "whole" in rule 1.
-
 ## Rules that must always hold
 These hold with zones too.
 1. I find a whole marker within 75 mm of each end of every wire.
@@ -27,6 +19,7 @@ These hold with zones too.
 11. My whole label, of up to 32 characters, is printed at the full size, and its check code is made
     from all of it.
 12. A wire that can't be marked by these rules is refused. It's never marked in a way that breaks one.
+13. If I give a known marker, the server never runs with a key that gives its label another code.
 
 ## Other rules
 - A wire that gets two markers or more is refused if the pitch is less than a marker's width, even
@@ -65,3 +58,5 @@ These hold with zones too.
 - A connection that begins as HTTP is closed with no message.
 - Without a valid `SHOP_KEY`, the server doesn't start, and exits with 2. If it can't listen, it
   exits with 1.
+- A `KNOWN_MARKER` that's set but empty stops the server too, since that's most likely a slip in a
+  script, which would otherwise turn the check off unnoticed.
