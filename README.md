@@ -11,6 +11,12 @@ wire, and what each one says.
 once, with `od -An -N16 -tx1 /dev/urandom | tr -d ' '`. Keep it safe: another key gives every label
 another check code. The server saves nothing, and stops on SIGTERM.
 
+**Set `KNOWN_MARKER` too,** or a mistyped key goes unnoticed until a wire fails to scan. It's the
+text of a marker that you've printed: the label, one space and the check code. Under the sample key,
+that could be `KNOWN_MARKER="W101 F8D19"`. The server then starts only if the key gives exactly that
+text for that label. Otherwise it exits with 2 before it listens, and shows neither the key nor the
+code that the key gives.
+
 ## The protocol
 A request is one line, ending in LF or CR LF:
 
@@ -171,6 +177,8 @@ accepts:
 - The check code is exactly the function of the key's bytes and the label that's described above.
 - A key is accepted exactly when it's 32 hex digits, and every code is made under the 16 bytes that
   `SHOP_KEY` spells.
+- If `KNOWN_MARKER` is set, no machine is served unless it's a label, one space and the code that
+  the key gives that label.
 - The reply to a line depends on the key only through the check code of the label that it asks for,
   and an error in reply to a line doesn't depend on the key at all. That says nothing of timing.
 
@@ -206,7 +214,8 @@ No overflow or bad index in this project's code can crash a connection.
 - That a finished connection is kept until its last replies have arrived.
 - Closing a connection that's silent for an hour, or that reads none of a reply for an hour.
 - A shutdown, including one in the middle of a reply.
-- That the key's hex digits aren't logged.
+- That the key's hex digits aren't logged, and that a wrong `KNOWN_MARKER` stops the server before it
+  listens, without showing the code that the key gives.
 - That the check codes match those of a separate implementation of SipHash.
 
 test/run.stet tries the built server with the largest reply, with the longest label, with a job of

@@ -1,4 +1,4 @@
-// SHOP_KEY=HEX wire-markers --listen HOST:PORT
+// SHOP_KEY=HEX [KNOWN_MARKER="LABEL CODE"] wire-markers --listen HOST:PORT
 //
 // Tells cutting machines and planners where to print the markers on each wire.
 
@@ -10,12 +10,20 @@ import settings
 import tasks
 import server/listener
 import ./check_code { ShopKey }
+import ./marker
 import ./talk
 
 // Every check code is made under the key that SHOP_KEY spells.
 claim before ShopKey.code_for(key, _) {
   any settings.secret(name) returned some(secret) {
     name == "SHOP_KEY" and key.is_spelled_by(secret.expose())
+  }
+}
+
+// If there's a known marker, no machine is served under a key that wouldn't print it.
+claim before talk.serve_machine(_, key) {
+  any Env.get(name) returned known {
+    name == "KNOWN_MARKER" and if known is some(text) { marker.is_marker_text(text, key) }
   }
 }
 
@@ -29,10 +37,22 @@ fn read_shop_key() -> ShopKey {
   ShopKey.from_hex(secret.expose()) else fail settings.invalid("SHOP_KEY", "must be 32 hex digits")
 }
 
-// The exit code is 2 for a bad option or key, and 1 for any other failure.
+// The message is always the same, so that it can't give away the key or a code. It leaves out the
+// setting's value too, in case the key was put there by mistake.
+fn check_known_marker(key: ShopKey) {
+  if Env.get("KNOWN_MARKER") is some(text) and not marker.is_marker_text(text, key) {
+    fail settings.invalid(
+      "KNOWN_MARKER",
+      "isn't a label, one space and the code that SHOP_KEY gives it, so one of them is mistyped",
+    )
+  }
+}
+
+// The exit code is 2 for a bad option or setting, and 1 for any other failure.
 fn main() {
   Options { listen: address } = cli.read<Options>("wire-markers")
   key = read_shop_key()
+  check_known_marker(key)
   has_listened = listener.serve(
     address.host,
     address.port,

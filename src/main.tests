@@ -191,6 +191,51 @@ test "the server doesn't start without a valid key, and doesn't log a mistyped o
   })
 }
 
+const mistyped_key = "000102030405060708090a0b0c0d0e0e"
+
+test "the server starts with a key that gives the known marker, or if there's none" {
+  (key, known, request, reply) = each(
+    (shop_key, "W101 F8D19", "MARK W102 35 400\n", "OK 1 18.0\n17.5 W102 HANEV\n"),
+    (shop_key, "{panel_label} N0BVQ"[..], "MARK W101 35 400\n", "OK 1 18.0\n17.5 W101 F8D19\n"),
+    (mistyped_key, "W101 99GSJ", "MARK W101 35 400\n", "OK 1 18.0\n17.5 W101 99GSJ\n"),
+  )
+  var given = ["SHOP_KEY={key}", "--listen", "127.0.0.1:8090"].list()
+  if each(true, false) { given.push("KNOWN_MARKER={known}") }
+  scenarios.run(main, settings: given, () => { expect send("a", request) == reply })
+}
+
+// Expects that the server exits with 2 before it listens, and gives away neither key nor code.
+fn expect_known_marker_refused(key: Str, known: Str, code_under_key: Str) {
+  scenarios.run(main, autostart: false, () => {
+    run = run_command("SHOP_KEY={key} KNOWN_MARKER='{known}' --listen 127.0.0.1:8090")
+    expect run.exit_code == 2 and run.stdout == ""
+    expect run.stderr.contains("KNOWN_MARKER")
+    expect not run.stderr.contains(key) and not run.stderr.contains(code_under_key)
+  })
+}
+
+test "the server doesn't start with a key that gives the known marker's label another code" {
+  expect_known_marker_refused(mistyped_key, "W101 F8D19", "99GSJ")
+}
+
+test "the server doesn't start unless the known marker is exactly a marker's text" {
+  known = each(
+    "W101",
+    "F8D19",
+    "w101 F8D19",
+    "W101 f8d19",
+    "W101 F8D19 X",
+    "W101  F8D19",
+    "W101\tF8D19",
+    " W101 F8D19",
+    "W101 F8D19 ",
+    "W101 F8D1",
+    "",
+    shop_key,
+  )
+  expect_known_marker_refused(shop_key, known, "F8D19")
+}
+
 test "a second server on the same port exits with 1, and the first goes on" {
   with_server(() => {
     expect run_command("SHOP_KEY={shop_key} --listen 127.0.0.1:8090").exit_code == 1

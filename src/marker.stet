@@ -26,3 +26,13 @@ pub fn Marker.new(label: Label, key: ShopKey) -> Marker {
   text = "{label} {key.code_for(label)}"
   Marker { text, width: text.size * character_width + 2 * clear_space }
 }
+
+// Whether the text is a label, one space and the code that this key gives that label.
+pub fn is_marker_text(text: Str, key: ShopKey) -> Bool {
+  claim result == any label: Label {
+    text.bytes == label.bytes + [' '] + key.code_for(label).bytes
+  }
+
+  label = Label.of(text.cut(' ').0) else return false
+  Marker(label, key).text == text
+}
