@@ -304,6 +304,33 @@ test "a planner that writes a whole job before it reads gets every reply" {
 
 const short_request = "MARK W101 35 400\n"
 const short_reply = "OK 1 18.0\n17.5 W101 F8D19\n"
+const second_request = "MARK W102 35 400\n"
+const second_reply = "OK 1 18.0\n17.5 W102 HANEV\n"
+const unknown_command_line = "ERR unknown_command expected MARK LABEL LENGTH PITCH\n"
+const too_long_line = "ERR line_too_long a line is at most 1024 bytes\n"
+const bom = "\u{feff}"
+
+test "a blank line gets no reply, and the job goes on" {
+  expect write_then_read("\nMARK W101 35 400\n\n \t\r\nMARK W102 35 400\r\n\r\n")
+    == short_reply + second_reply
+  expect write_then_read("\n\n") == ""
+}
+
+test "one byte order mark is ignored at the very start of a line, and nowhere else" {
+  (job, replies) = each(
+    (bom + short_request + bom + "\r\n" + bom + second_request, short_reply + second_reply),
+    (bom + bom + short_request, unknown_command_line),
+    (" " + bom + short_request, unknown_command_line),
+    ("MARK {bom}W101 35 400\n", "ERR bad_label a label is 1 to 32 printable ASCII characters\n"),
+  )
+  expect write_then_read(job) == replies
+}
+
+test "a byte order mark counts toward the 1024 bytes, which limit a blank line too" {
+  expect write_then_read(bom + "MARK W101 35 400".pad_end(1021) + "\n") == short_reply
+  expect write_then_read(bom + each("MARK W101 35 400", "").pad_end(1022) + "\n") == too_long_line
+}
+
 const busy_line = "ERR busy the server is full, so try again later\n"
 
 test "a full server tells a new machine that it's busy, and serves one once there's room" {
