@@ -7,10 +7,20 @@ import ./marker { Marker }
 import ./placement { Placement }
 import ./protocol { BadRequest, Request }
 
+// What's left of a line without the one byte order mark that it may begin with.
+pub spec fn content(line: [u8]) -> [u8] {
+  has_mark = line.size >= 3 and line[0] == 0xef and line[1] == 0xbb and line[2] == 0xbf
+  if has_mark { line[3..] } else { line }
+}
+
+pub spec fn is_blank(line: [u8]) -> Bool { content(line).word_list().size == 0 }
+
 // The whole reply to a line. The claims on `parse_request`, `Marker.new` and `place` say what
 // those give.
 pub spec fn reply(line: [u8], key: ShopKey) -> [u8] {
-  request = protocol.parse_request(line) catch problem { return rejection(problem) }
+  if is_blank(line) { return [] }
+
+  request = protocol.parse_request(content(line)) catch problem { return rejection(problem) }
   answer(request, key)
 }
 
@@ -21,11 +31,18 @@ pub spec fn answer(request: Request, key: ShopKey) -> [u8] {
   markers(places, printed, places.count())
 }
 
+// A byte order mark before a line never changes its reply.
+pub proof fn byte_order_mark_changes_nothing(line: [u8], marked: [u8], key: ShopKey) {
+  require marked == [0xef, 0xbb, 0xbf] + line, content(line) == line
+
+  claim reply(marked, key) == reply(line, key)
+}
+
 // The key shows only through the check code of the label that was asked for. Two keys give a line
 // the same reply, unless it's a wire that gets markers and they give its label different codes.
 pub proof fn key_shows_only_in_the_code(line: [u8], key: ShopKey, other_key: ShopKey) {
   claim if reply(line, key) != reply(line, other_key) {
-    protocol.parse_request(line) returns request
+    protocol.parse_request(content(line)) returns request
       and placement.place(request.wire(Marker(request.label, key))) succeeds
       and key.code_for(request.label) != other_key.code_for(request.label)
   }

@@ -100,8 +100,11 @@ fn respond(
   // What's sent is the reply to this line, all of it and nothing more, unless a send fails
   // or the connection is given up during a long search.
   claim if succeeds { sent.bytes == old sent.bytes + reply_spec.reply(line, key) }
+
+  // The rest of a job is given up only at a line whose first word isn't MARK.
   claim if succeeds {
-    (result is :close) == (protocol.parse_request(line) fails :unknown_command)
+    (result is :close)
+      == (reply_spec.content(line).word_list().first() is some(word) and word != "MARK".bytes)
   }
 
   claim fails == (send failed _ or place_off_core_if_slow failed listener.EndReason(_))

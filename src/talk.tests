@@ -331,6 +331,35 @@ test "a byte order mark counts toward the 1024 bytes, which limit a blank line t
   expect write_then_read(bom + each("MARK W101 35 400", "").pad_end(1022) + "\n") == too_long_line
 }
 
+// A line of a job file, as any editor might save it. With no wire, it's blank.
+data JobLine { has_bom: Bool, before: Spacing, wire: JobWire?, after: Spacing }
+
+table Spacing | text: Str {
+  nothing     | ""
+  space       | " "
+  tab         | "\t"
+  cr          | "\r"
+  mixed       | " \u{c}\t\r"
+}
+
+table JobWire | request: Str       | reply: Str {
+  first       | "MARK W101 35 400" | short_reply
+  second      | "MARK W102 35 400" | second_reply
+  refused     | "MARK W101 17 400" | "ERR wire_too_short the marker is 18.0 mm wide\n"
+  unfinished  | "MARK W101 35"     | "ERR bad_fields expected MARK LABEL LENGTH PITCH\n"
+}
+
+fn JobLine.text(self) -> Text {
+  "{if @has_bom { bom } else { "" }}{@before.text}{@wire?.request else ""}{@after.text}"
+}
+
+test "each wire of a job gets its reply, in order, however the file is laid out" (
+  lines: List<JobLine>,
+) {
+  job = lines.map(line => line.text() + "\n").join("")
+  expect write_then_read(job) == lines.filter_map(line => line.wire?.reply).join("")
+}
+
 const busy_line = "ERR busy the server is full, so try again later\n"
 
 test "a full server tells a new machine that it's busy, and serves one once there's room" {
