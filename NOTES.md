@@ -20,6 +20,7 @@ These hold with zones too.
     from all of it.
 12. A wire that can't be marked by these rules is refused. It's never marked in a way that breaks one.
 13. If I give a known marker, the server never runs with a key that gives its label another code.
+14. Blank lines and byte order marks never change the markers that my wires get.
 
 ## Other rules
 - A wire that gets two markers or more is refused if the pitch is less than a marker's width, even
@@ -37,8 +38,8 @@ These hold with zones too.
 - A connection that's silent for an hour is closed with no message. So is one that reads none of a
   waiting reply for an hour. The server sees reading only in steps of up to about 360 KB, so with
   more than that waiting, a machine that reads under 100 bytes a second may be cut off too.
-- Reading doesn't break a silence. The hour starts once the last reply is on its way, when the
-  network may still hold about 400 KB of replies.
+- A blank line breaks a silence, but reading doesn't. The hour starts once the last reply is on its
+  way, when the network may still hold about 400 KB of replies.
 - A connection that ends by an hour's silence, by an error that closes it, or because the machine
   closed its sending side, still gets the replies that are on their way. It keeps its place until
   they've arrived, or for a further hour in which none of them does.
@@ -48,9 +49,9 @@ These hold with zones too.
   hasn't read its replies by then has its connection reset, maybe in the middle of a line.
 - There's no sign-in, so anyone who can reach the port can get the check code of any label, or hold
   every connection. Listen only on the shop's own network.
-- On a full server, a connection that hasn't yet sent a request may be told `ERR busy` and closed,
-  to make room for a new one. One that has sent a request keeps its place while it pauses, for up to
-  the hour, even in the middle of its next line.
+- On a full server, a connection that hasn't yet sent a whole line may be told `ERR busy` and closed,
+  to make room for a new one. One that has, even a blank one, keeps its place while it pauses, for up
+  to the hour, even in the middle of its next line.
 - The longest wire, with any 16 zones, is answered within 2 s, and doesn't hold up other machines.
 - Wires with zones that are over 1,000 pitches long take turns with each other. So if a hundred
   of the longest are asked for at once, on four cores, the last may take over 2 s. No other wire waits

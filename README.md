@@ -28,6 +28,9 @@ millimeters, from 1 to 1000000, written in digits alone, and leading zeros are a
 spaces, tabs, CRs or form feeds separates two words, and is ignored at either end of the line.
 `AVOID` names stretches to keep the markers off, as [Zones](#zones) describes.
 
+A blank line, which is one with no words, gets no reply. One byte order mark (the bytes EF BB BF) is
+ignored at the very start of any line, though it counts toward the line's 1024 bytes.
+
 A client may send many requests without waiting, and the replies come in the same order. It may write
 8 MiB of requests, which is over 150,000 wires without zones, before it reads any reply. With a larger
 job, or a server that's short of memory, it has to read while it writes.
@@ -63,7 +66,7 @@ An error is one line, `ERR CODE MESSAGE`.
 | `bad_label`, `bad_length`, `bad_pitch` | That field isn't as described above | stays open |
 | `bad_zone` | `AVOID` is followed by no zone, by over 16, or by a bad one | stays open |
 | `bad_fields` | `MARK` isn't followed by exactly three fields, or by three and then `AVOID` | stays open |
-| `unknown_command` | The line's first word isn't `MARK`, or it's blank | closes |
+| `unknown_command` | The line's first word isn't `MARK` | closes |
 | `line_too_long` | The line is over 1024 bytes | closes |
 | `busy` | The server has no room for another client | closes |
 
@@ -183,8 +186,9 @@ accepts:
   and an error in reply to a line doesn't depend on the key at all. That says nothing of timing.
 
 **From the request to the reply,** for every line that a connection reads:
-- The line is accepted exactly when it's a request as described above. Otherwise the error names its
-  first problem.
+- One byte order mark at its start doesn't change its reply.
+- A blank line gets no reply. Any other is accepted exactly when it's a request as described above.
+  Otherwise the error names its first problem.
 - The label, length, pitch and zones that are laid out are those in the line.
 - The reply has the count, the width, and each position once, in order and to the right tenth, with
   the marker's text. src/reply_spec.stet spells out its bytes.

@@ -13,7 +13,7 @@ const reply = "OK 4 18.0\n34.0 W101 F8D19\n344.7 W101 F8D19\n655.4 W101 F8D19\n9
 // What follows a job's requests, and the error that it gets.
 const endings: List<(Text, Text)> = [
   ("", ""),
-  ("\n", "ERR unknown_command expected MARK LABEL LENGTH PITCH\n"),
+  ("HELLO\n", "ERR unknown_command expected MARK LABEL LENGTH PITCH\n"),
   ("x".repeat(2000), "ERR line_too_long a line is at most 1024 bytes\n"),
 ]
 

@@ -5,6 +5,7 @@ import ./reply_spec
 import ./search { Wire, Zone }
 
 const max_zones = 16
+const byte_order_mark = "\u{feff}"
 
 pub data Request { label: Label, length: Distance, pitch: Distance, zones: List<Zone> = [] }
 
@@ -14,6 +15,19 @@ pub fn Request.wire(self, marker: Marker) -> Wire {
   claim result.width == marker.width
 
   Wire { length: @length, pitch: @pitch, width: marker.width, zones: @zones }
+}
+
+// A job file may begin with a byte order mark. Files get joined together, so any line may.
+pub fn strip_byte_order_mark(line: [u8]) -> [u8] {
+  claim result == reply_spec.content(line)
+
+  line.strip_prefix(byte_order_mark) else line
+}
+
+pub fn is_blank(line: [u8]) -> Bool {
+  claim result == reply_spec.is_blank(line)
+
+  strip_byte_order_mark(line).words().first() is none
 }
 
 pub type BadRequest = unknown_command | bad_fields | bad_label | bad_length | bad_pitch | bad_zone

@@ -113,7 +113,9 @@ fn respond(
   // Nothing is sent off the record.
   claim Sent.new never called
 
-  request = protocol.parse_request(line) catch problem {
+  if protocol.is_blank(line) { return :read_on }
+
+  request = protocol.parse_request(protocol.strip_byte_order_mark(line)) catch problem {
     send(edit connection, protocol.bad_request_line(problem), edit sent)
 
     // The client may be speaking some other protocol.

@@ -591,8 +591,8 @@ fn expect_place_held(steps: [Step], time: Duration) -> Outcome {
 fn each_ending() -> (Step, Text) {
   each(
     (Step { action: :shutdown }, ""),
-    (test_peers.send(0, "\n"), "ERR unknown_command expected MARK LABEL LENGTH PITCH\n"),
-    (test_peers.send(0, "x".repeat(2000)), "ERR line_too_long a line is at most 1024 bytes\n"),
+    (test_peers.send(0, "HELLO\n"), unknown_command_line),
+    (test_peers.send(0, "x".repeat(2000)), too_long_line),
   )
 }
 
@@ -626,9 +626,8 @@ test "a machine that's still reading after an hour of silence gets its last repl
 
 test "a planner can write the rest of its job after a bad line, while replies wait for it"
     with Net = LateDelivery([24h]) {
-  job = short_request + "\n" + short_request.repeat(50_000)
-  expect write_then_read(job)
-    == short_reply + "ERR unknown_command expected MARK LABEL LENGTH PITCH\n"
+  job = short_request + "HELLO\n" + short_request.repeat(50_000)
+  expect write_then_read(job) == short_reply + unknown_command_line
 }
 
 test "a shutdown doesn't wait long for a finished connection's last replies"
