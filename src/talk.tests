@@ -256,10 +256,34 @@ test "a request that arrives a byte at a time gets the same reply" {
   expect run_machines([machine("slow", steps)]).get("slow") == "OK 1 18.0\n17.5 W101 F8D19\n"
 }
 
-// Its pitch may have lost a digit, so an answer could put the markers in the wrong places.
-test "a request that's cut off before its newline isn't answered" {
-  steps = [test_peers.send(0, "MARK W101 35 400\nMARK W101 900 40"), Step { action: :shutdown }]
-  expect run_machines([machine("cut", steps)]).get("cut") == "OK 1 18.0\n17.5 W101 F8D19\n"
+const no_newline_line = "ERR no_newline the last line has no newline\n"
+
+// Its pitch may have lost a digit, so markers could be in the wrong places.
+test "a request that's cut off before its newline gets an error, and no markers" {
+  job = each(
+    "MARK W101 35 400\nMARK W101 900 40",
+    "MARK W101 35 400\nMARK W102 35 400",
+    "MARK W101 35 400\r\nMARK W102 35 400\r",
+    "MARK W101 35 400\nGET / HTTP/1.1",
+  )
+  steps = [test_peers.send(0, job), Step { after_ms: each(0, 1000), action: :shutdown }]
+  expect observe([machine("cut", steps)], 10s, options).get("cut")
+    == Outcome { text: short_reply + no_newline_line, end: :ended }
+}
+
+test "a last line with no newline gets no error if it's blank, or if the job has already ended" {
+  (job, replies) = each(
+    ("MARK W101 35 400\n \t", short_reply),
+    ("MARK W101 35 400\n\u{feff}", short_reply),
+    ("MARK W101 35 400\nHELLO\nMARK W102 35 400", short_reply + unknown_command_line),
+    ("GET / HTTP/1.1\r\nHost: x", ""),
+  )
+  expect write_then_read(job) == replies
+}
+
+test "a last line with no newline is too long at the same size as any other" {
+  (size, error) = each((1024, no_newline_line), (1025, too_long_line), (1026, too_long_line))
+  expect write_then_read("MARK W101 35 400".pad_end(size) + each("", "\r")) == error
 }
 
 test "machines that stall or vanish during a long reply don't affect another" {
