@@ -303,7 +303,7 @@ test "machines that stall or vanish during a long reply don't affect another" {
 
 // The plainest kind of client, which reads nothing until it has written all of its job. Returns
 // what it then receives.
-fn write_then_read(job: Str) -> Text {
+fn write_then_read(job: [u8]) -> Text {
   tasks.cancel_when(
     () => {
       _ = tasks.sleep(10ms)
@@ -382,6 +382,23 @@ test "each wire of a job gets its reply, in order, however the file is laid out"
 ) {
   job = lines.map(line => line.text() + "\n").join("")
   expect write_then_read(job) == lines.filter_map(line => line.wire?.reply).join("")
+}
+
+// The job is cut after each byte of its last line in turn, even inside a byte order mark.
+test "wherever a job is cut off, no wire goes missing in silence" (
+  lines: List<JobLine>,
+  last: JobLine,
+) {
+  whole_lines = lines.map(line => line.text() + "\n").join("")
+  replies = lines.filter_map(line => line.wire?.reply).join("")
+  last_text = last.text()
+  blank_size = JobLine { ..last, wire: none, after: :nothing }.text().size
+  for size in 1..=last_text.size {
+    is_in_bom = last.has_bom and size < bom.size
+    has_word = is_in_bom or (last.wire is not none and size > blank_size)
+    expect write_then_read(concat([whole_lines, last_text.bytes[..size]]))
+      == replies + if has_word { no_newline_line } else { "" }
+  }
 }
 
 const busy_line = "ERR busy the server is full, so try again later\n"
