@@ -21,6 +21,8 @@ These hold with zones too.
 12. A wire that can't be marked by these rules is refused. It's never marked in a way that breaks one.
 13. If I give a known marker, the server never runs with a key that gives its label another code.
 14. Blank lines and byte order marks never change the markers that my wires get.
+15. When I send a job and close my sending side, no wire goes missing in silence: each line that isn't
+    blank gets its reply, in order, up to any error that closes the connection.
 
 ## Other rules
 - A wire that gets two markers or more is refused if the pitch is less than a marker's width, even
@@ -34,7 +36,7 @@ These hold with zones too.
 - With or without zones, those 25 mm are 1.6 mm less for each character of the label past 24, down to
   12.2 mm at 32.
 - Labels are case-sensitive, so `W101` and `w101` have different check codes.
-- A last request that has no newline isn't answered, since it may have been cut off.
+- A cut-off last line of over 1024 bytes gets `line_too_long`, rather than `no_newline`.
 - A connection that's silent for an hour is closed with no message. So is one that reads none of a
   waiting reply for an hour. The server sees reading only in steps of up to about 360 KB, so with
   more than that waiting, a machine that reads under 100 bytes a second may be cut off too.
@@ -56,7 +58,8 @@ These hold with zones too.
 - Wires with zones that are over 1,000 pitches long take turns with each other. So if a hundred
   of the longest are asked for at once, on four cores, the last may take over 2 s. No other wire waits
   for them.
-- A connection that begins as HTTP is closed with no message.
+- A connection that begins as HTTP is closed with no message. That takes a whole request line, so
+  one that's cut off before its CR or LF gets `no_newline`.
 - Without a valid `SHOP_KEY`, the server doesn't start, and exits with 2. If it can't listen, it
   exits with 1.
 - A `KNOWN_MARKER` that's set but empty stops the server too, since that's most likely a slip in a

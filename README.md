@@ -68,6 +68,7 @@ An error is one line, `ERR CODE MESSAGE`.
 | `bad_fields` | `MARK` isn't followed by exactly three fields, or by three and then `AVOID` | stays open |
 | `unknown_command` | The line's first word isn't `MARK` | closes |
 | `line_too_long` | The line is over 1024 bytes | closes |
+| `no_newline` | The machine closed its sending side in the middle of a line that isn't blank. That line may have been cut off, so it gets no markers | closes |
 | `busy` | The server has no room for another client | closes |
 
 A line with several problems gets the first of `bad_fields`, `bad_label`, `bad_length`, `bad_pitch`,
@@ -206,8 +207,8 @@ No overflow or bad index in this project's code can crash a connection.
 
 ## What's only tested
 - That the server starts, hands each connection to the proved code, and exits with the right code.
-- Splitting what arrives into lines, the limit of 1024 bytes, and the errors `line_too_long` and
-  `busy`. The tests fill a server that has room for only one or two clients.
+- Splitting what arrives into lines, the limit of 1024 bytes, and the errors `line_too_long`,
+  `no_newline` and `busy`.
 - Serving many machines at once, including ones that stall or vanish, and that a reply which is cut
   off is right as far as it goes.
 - That the longest wire with 16 zones is answered within 2 s, and doesn't hold up other machines.

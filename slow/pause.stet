@@ -10,9 +10,11 @@ import tasks
 const request = "MARK W101 1000 400\n"
 const reply = "OK 4 18.0\n34.0 W101 F8D19\n344.7 W101 F8D19\n655.4 W101 F8D19\n966.0 W101 F8D19\n"
 
-// What follows a job's requests, and the error that it gets.
+// What follows a job's requests, and the error that it gets. A machine closes its sending side
+// unless that error closes the connection anyway.
 const endings: List<(Text, Text)> = [
   ("", ""),
+  ("MARK", "ERR no_newline the last line has no newline\n"),
   ("HELLO\n", "ERR unknown_command expected MARK LABEL LENGTH PITCH\n"),
   ("x".repeat(2000), "ERR line_too_long a line is at most 1024 bytes\n"),
 ]
@@ -20,7 +22,7 @@ const endings: List<(Text, Text)> = [
 fn try_a_pause(port: net.Port, wire_count: Int, ending: Str, error: Str) {
   cutter = net.connect("127.0.0.1", port)
   if Net.write(cutter, request.repeat(wire_count) + ending) is not :sent { panic("couldn't ask") }
-  if ending.is_empty() { Net.shutdown(cutter) }
+  if ending is "" | "MARK" { Net.shutdown(cutter) }
 
   if tasks.sleep(8m) is not :woke { panic("the pause was cut short") }
 

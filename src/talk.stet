@@ -43,10 +43,9 @@ type Next = read_on | close
 // Answers a machine's requests, and then sees that the last replies reach it.
 pub fn serve_machine(edit connection: listener.Connection, key: ShopKey) {
   handle_connection(edit connection, key) catch reason {
-    if reason is :too_long {
-      line = protocol.error_line("line_too_long", "a line is at most {max_line_size} bytes")
+    if last_line_error(edit connection, reason) is some(error) {
       var sent = Sent.new()
-      send(edit connection, line, edit sent)
+      send(edit connection, error, edit sent)
       connection.mark_idle()
     }
 
@@ -56,6 +55,22 @@ pub fn serve_machine(edit connection: listener.Connection, key: ShopKey) {
 
   connection.mark_idle()
   delivery.finish(connection.socket, max_pause)
+}
+
+// The error for a line that couldn't be read whole, if that's how the connection ended.
+fn last_line_error(edit connection: listener.Connection, reason: listener.EndReason) -> Text? {
+  too_long = protocol.error_line("line_too_long", "a line is at most {max_line_size} bytes")
+  if reason is :too_long { return too_long }
+  if reason is not :closed { return none }
+
+  // This fails if no line was begun, or if the listener closed a connection that began as HTTP.
+  line = connection.read_some(max_line_size + "\r\n".size) catch _ { return none }
+  if protocol.is_blank(line) { return none }
+
+  // The listener doesn't refuse a line that's one byte too long until it has seen the next byte.
+  if (line.strip_suffix("\r") else line).size > max_line_size { return too_long }
+
+  protocol.error_line("no_newline", "the last line has no newline")
 }
 
 fn handle_connection(edit connection: listener.Connection, key: ShopKey) {

@@ -643,6 +643,12 @@ test "a finished connection is kept until the machine has its last replies, thro
   expect expect_place_held([ending], 118m) == Outcome { text: short_reply + error, end: :ended }
 }
 
+test "a connection whose last line was cut off is kept in the same way"
+    with Signal = no_shutdown, Net = LateDelivery([59m, 118m]) {
+  expect expect_place_held([test_peers.send(0, "MARK"), Step { action: :shutdown }], 118m)
+    == Outcome { text: short_reply + no_newline_line, end: :ended }
+}
+
 // Otherwise one that reads to the end would wait until the server saw that it had everything.
 test "a machine is told at once that its connection is finished" with Net = LateDelivery([24h]) {
   (ending, error) = each_ending()
