@@ -1,80 +1,48 @@
-// Tries the built server with more machines than its memory has room for.
-// A simulated server has no memory limit, so only this can show that none is reset in mid-job.
-//
-// It runs in an empty folder, with the program's path in PROGRAM and a free port in PORT.
-import exec
+// Tries the built server with more machines than its memory has room for, and with as much memory
+// as README.md says is enough. A simulated server has no memory limit, so only this can show that
+// no machine is reset in mid-job.
 import net
-import settings
 import tasks
+import ./machines { is_served, largest_reel, reel, replies_alone, try_200_machines, with_server }
 
-const busy_line = "ERR busy the server is full, so try again later\n"
-const zones = List.filled_by(16, i => "{1000 * (i + 1)}-{1000 * (i + 1) + 1}").join(" ")
-const reel = "MARK A 1000000 15 AVOID {zones}\n"
+const short_request = "MARK W101 35 400".pad_end(127) + "\n"
+const short_reply = "OK 1 18.0\n17.5 W101 F8D19\n"
 
-// This has the most markers of any wire whose markers move, so the server holds the most for it.
-const largest_reel = "MARK A 1000000 14 AVOID 0-61\n"
+// The short wires pile up in the server, behind the largest reply.
+fn job_of(wire_count: Int) -> Text { largest_reel + short_request.repeat(wire_count) }
 
-fn with_server<E>(memory: Setting, work: fn(net.Port) fails E) {
-  program = Env.get("PROGRAM") else panic("PROGRAM isn't set")
-  port = settings.port("PORT") else panic("PORT isn't set")
-  command = exec.any_program(program, ["--listen", "127.0.0.1:{port}"])
-  key = exec.EnvVar { name: "SHOP_KEY", value: "000102030405060708090a0b0c0d0e0f" }
-  limit = exec.EnvVar { name: "STET_MEMORY", value: memory }
-  setup = exec.Start { settings: [key, limit], output: :pipe, error: :inherit }
-  :started(server) = exec.start(command, setup) else panic("the server didn't start")
-  if Exec.stream(server, :output)?.next() is none { panic("the server didn't start") }
-
-  work(port)
-  _ = exec.stop(server, :term, 10s)
-}
-
-// Writes a job, pauses, and then reads to the end.
-fn run_job(port: net.Port, job: Str, pause: Duration, on_piece: fn([u8])) {
-  machine = net.connect("127.0.0.1", port)
-  if Net.write(machine, job) is not :sent { panic("couldn't write a job") }
-  Net.shutdown(machine)
-  if tasks.sleep(pause) is not :woke { panic("a pause was cut short") }
-
-  var piece = List<u8>()
-  while Net.read(machine, edit piece, 1 << 20) is :ok(_) {
-    on_piece(piece)
-    piece.clear()
+// However many are let in, they all fit when each holds the most that it can at the same time.
+fn try_a_full_server(port: net.Port) {
+  for job in [job_of(0), job_of((128 << 10) / short_request.size) + largest_reel] {
+    if try_200_machines(port, job, 2s) == 0 { panic("no machine was served") }
   }
 }
 
-// What a job gets while the server has nothing else to do.
-fn replies_alone(port: net.Port, job: Str) -> List<u8> {
-  var replies = List<u8>()
-  run_job(port, job, 0s, piece => replies.extend(piece))
-  if not replies.starts_with("OK ") { panic("a job was refused by an idle server") }
-  replies
+fn try_a_planner(port: net.Port) {
+  wire_count = (8 << 20) / short_request.size - 1
+  replies = concat([replies_alone(port, largest_reel), short_reply.repeat(wire_count)])
+  if not is_served(port, job_of(wire_count), 0s, replies) { panic("a planner was turned away") }
 }
 
-// Returns true if the machine gets all of its replies, and false if it's only told `busy`.
-fn is_served(port: net.Port, job: Str, pause: Duration, replies: [u8]) -> Bool {
-  var size = 0, is_served_so_far = true, is_busy_so_far = true
-  run_job(port, job, pause, piece => {
-    if replies.slice(size, size + piece.size) != piece { is_served_so_far = false }
-    if busy_line.bytes.slice(size, size + piece.size) != piece { is_busy_so_far = false }
-    size += piece.size
-  })
-
-  if is_busy_so_far and size == busy_line.size { return false }
-  if not is_served_so_far { panic("a machine got a wrong reply") }
-  if size < replies.size { panic("a machine was cut off in mid-job") }
-
-  true
-}
-
-// Has 200 machines send the same job at once, and returns how many are served.
-fn try_200_machines(port: net.Port, job: Str, pause: Duration) -> Int {
-  replies = replies_alone(port, job)
-  tasks.map_index(200, _ => is_served(port, job, pause, replies)).count(served => served)
+// The planner begins once the machines' replies are waiting.
+fn try_200_machines_and_a_planner(port: net.Port) {
+  (served, _) = tasks.all(
+    () => try_200_machines(port, largest_reel, 8s),
+    () => {
+      _ = tasks.sleep(5s)
+      try_a_planner(port)
+    },
+  )
+  if served < 200 { panic("256 MB wasn't enough") }
 }
 
 fn main() {
+  with_server("16M", port => try_a_full_server(port))
   with_server("64M", port => {
-    if try_200_machines(port, largest_reel, 3s) == 0 { panic("no machine was served") }
+    try_a_full_server(port)
     if try_200_machines(port, reel.repeat(4), 10s) == 0 { panic("no machine was served") }
+    try_a_planner(port)
   })
+
+  with_server("256M", port => try_200_machines_and_a_planner(port))
 }
