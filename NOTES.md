@@ -1,5 +1,12 @@
 # Notes
 
+## Open questions about the spec
+- What should happen when more planners write large jobs at once than README.md's "Memory" allows?
+  A planner can't be told from a machine until it has had replies, which is too late for `busy`. For
+  now each is let in, so their writes may stall, and any connection may be reset, despite rules 9
+  and 15. Five jobs of 8 MiB on a full server of 64 MB do that. A fixed share of the memory for large
+  jobs would protect the other machines, but some planners that get through today would then hang.
+
 ## Rules that must always hold
 These hold with zones too.
 1. I find a whole marker within 75 mm of each end of every wire.

@@ -17,6 +17,25 @@ that could be `KNOWN_MARKER="W101 F8D19"`. The server then starts only if the ke
 text for that label. Otherwise it exits with 2 before it listens, and shows neither the key nor the
 code that the key gives.
 
+## Memory
+The server may use all the memory of its machine or container, or as much as `STET_MEMORY` says, as
+in `STET_MEMORY=256M`.
+
+| For | This is enough |
+|-|-|
+| 200 machines | 256 MB |
+| A planner that writes 8 MiB before it reads, by itself | 64 MB |
+| 200 machines and such a planner, at the same time | 256 MB |
+| Each further such planner | 64 MB more |
+
+It lets in one machine for each 1.125 MB, which is 56 with 64 MB and 227 with 256 MB. Any others get
+`busy` before any reply. Those that are let in have room for the longest wires with zones, and for
+128 KB of requests each that wait for their replies.
+
+Count a client that gets further ahead than that as a planner. Planners aren't turned away for the
+size of their jobs. With more of them than the table allows, their writes may stall, and any
+connection may be reset.
+
 ## The protocol
 A request is one line, ending in LF or CR LF:
 
@@ -33,7 +52,7 @@ ignored at the very start of any line, though it counts toward the line's 1024 b
 
 A client may send many requests without waiting, and the replies come in the same order. It may write
 8 MiB of requests, which is over 150,000 wires without zones, before it reads any reply. With a larger
-job, or a server that's short of memory, it has to read while it writes.
+job, or a server that's short of [memory](#memory), it has to read while it writes.
 
 A machine may pause, and may read its replies as it cuts. Its connection is closed when it has been
 silent for an hour, or has read none of a waiting reply for an hour. It may also close its
@@ -215,6 +234,8 @@ No overflow or bad index in this project's code can crash a connection.
   Wires with zones that are over 1,000 pitches long do wait for each other, so many at once take
   longer.
 - That a client can write 8 MiB of requests before it reads.
+- That a server with little memory says `busy` rather than resetting a machine, and that the sizes
+  under [Memory](#memory) are enough. Several planners at once were only tried by hand.
 - That a machine which pauses for less than an hour, or reads slowly, gets every reply.
 - That a finished connection is kept until its last replies have arrived.
 - Closing a connection that's silent for an hour, or that reads none of a reply for an hour.
@@ -225,5 +246,6 @@ No overflow or bad index in this project's code can crash a connection.
 
 test/run.stet tries the built server with the largest reply, with the longest label, with a job of
 8 MiB, with 200 machines, with 30 of the longest wires with zones at once, and with a shutdown while
-machines have stopped reading. slow/pause.stet tries it with machines that end a job and then pause
-for eight minutes. The tests of a whole hour use a simulated clock.
+machines have stopped reading. test/memory.stet and slow/memory.stet try it with 16, 64 and 256 MB.
+slow/pause.stet tries it with machines that end a job and then pause for eight minutes. The tests of
+a whole hour use a simulated clock.

@@ -33,9 +33,10 @@ pub const options: listener.Options = listener.Options {
   // Otherwise a new machine would wait in line behind the long searches of other new ones.
   queues_new_callers: false,
   files_per_connection: 0,
-  // This leaves out a backlog, which the listener stops taking in if memory is short. The moved
-  // centers of a wire of about a kilometer can just exceed it, at 4 bytes a marker.
-  memory_per_connection: 256 << 10,
+  // The listener admits machines by this, and if they hold more, some are reset in mid-job. It's
+  // for the moved centers of the longest wire (286 KB, at 4 bytes a marker), a piece of the reply,
+  // the tasks' stacks, and 128 KB of backlog. README.md says what a larger backlog needs.
+  memory_per_connection: 576 << 10,
 }
 
 type Next = read_on | close

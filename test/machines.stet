@@ -12,6 +12,14 @@ pub const reel = "MARK A 1000000 15 AVOID {zones}\n"
 // This has the most markers of any wire whose markers move, so the server holds the most for it.
 pub const largest_reel = "MARK A 1000000 14 AVOID 0-61\n"
 
+const short_request = "MARK W101 35 400".pad_end(127) + "\n"
+const short_reply = "OK 1 18.0\n17.5 W101 F8D19\n"
+
+// Up to that many bytes of short wires, which pile up in the server behind the largest reply.
+pub fn job_of_size(size: Int) -> Text {
+  largest_reel + short_request.repeat(size / short_request.size)
+}
+
 pub fn with_server<E>(memory: Setting, work: fn(net.Port) fails E) {
   program = Env.get("PROGRAM") else panic("PROGRAM isn't set")
   port = settings.port("PORT") else panic("PORT isn't set")
@@ -41,7 +49,7 @@ fn run_job(port: net.Port, job: Str, pause: Duration, on_piece: fn([u8])) {
 }
 
 // What a job gets while the server has nothing else to do.
-pub fn replies_alone(port: net.Port, job: Str) -> List<u8> {
+fn replies_alone(port: net.Port, job: Str) -> List<u8> {
   var replies = List<u8>()
   run_job(port, job, 0s, piece => replies.extend(piece))
   if not replies.starts_with("OK ") { panic("a job was refused by an idle server") }
@@ -49,7 +57,7 @@ pub fn replies_alone(port: net.Port, job: Str) -> List<u8> {
 }
 
 // Returns true if the machine gets all of its replies, and false if it's only told `busy`.
-pub fn is_served(port: net.Port, job: Str, pause: Duration, replies: [u8]) -> Bool {
+fn is_served(port: net.Port, job: Str, pause: Duration, replies: [u8]) -> Bool {
   var size = 0, is_served_so_far = true, is_busy_so_far = true
   run_job(port, job, pause, piece => {
     if replies.slice(size, size + piece.size) != piece { is_served_so_far = false }
@@ -68,4 +76,12 @@ pub fn is_served(port: net.Port, job: Str, pause: Duration, replies: [u8]) -> Bo
 pub fn try_200_machines(port: net.Port, job: Str, pause: Duration) -> Int {
   replies = replies_alone(port, job)
   tasks.map_index(200, _ => is_served(port, job, pause, replies)).count(served => served)
+}
+
+// Writes 8 MiB of requests, and only then reads their replies.
+pub fn try_a_planner(port: net.Port) {
+  job = job_of_size((8 << 20) - largest_reel.size)
+  short_replies = short_reply.repeat(job.count(short_request))
+  replies = concat([replies_alone(port, largest_reel), short_replies])
+  if not is_served(port, job, 0s, replies) { panic("a planner was turned away") }
 }
