@@ -1,12 +1,13 @@
 // Tries the built server on real sockets: the largest reply, the longest label, the largest job
-// that's written before any reading, many machines at once, the longest wire with zones, and a
-// shutdown in the middle of a reply.
+// that's written before any reading, many machines at once, the longest wire with zones, machines
+// that have gone, and a shutdown in the middle of a reply.
 //
 // It runs in an empty folder, with the program's path in PROGRAM and a free port in PORT.
 import conns { Conns }
 import exec
 import net
 import settings
+import tasks
 import unix
 
 // Sends each text on a connection of its own, all at once, and returns what each one receives.
@@ -145,6 +146,39 @@ fn try_a_short_wire_among_long_searches(port: net.Port) {
   }
 }
 
+// Returns the start of the reply, which is `size` bytes unless the connection ends first.
+fn ask(machine: net.Conn, request: Str, size: Int) -> Text {
+  if Net.write(machine, request) is not :sent { panic("couldn't ask") }
+
+  var reply = List<u8>()
+  while reply.size < size and Net.read(machine, edit reply, size - reply.size) is :ok(_) {}
+  reply.utf8_lossy()
+}
+
+// The wire of the machine that stays is long enough to take its turn with the others' searches.
+fn try_a_long_wire_after_machines_have_gone(port: net.Port) {
+  short_reply = "OK 1 18.0\n17.5 W101 F8D19\n"
+  stays = net.connect("127.0.0.1", port)
+  if ask(stays, "MARK W101 35 400\n", short_reply.size) != short_reply { panic("a wrong reply") }
+
+  var others = List<net.Conn>()
+  for _ in 0..1000 { others.push(net.connect("127.0.0.1", port)) }
+  for other in others {
+    if Net.write(other, longest_request_with_zones()) is not :sent { panic("couldn't ask") }
+  }
+
+  _ = tasks.sleep(200ms)
+  for other in others { net.reset(other) }
+
+  start = Clock.monotonic()
+  header = "OK 1010 18.0\n"
+  if ask(stays, "MARK W101 101000 100 AVOID 500-510\n", header.size) != header {
+    panic("a wrong reply after machines had gone")
+  }
+
+  if Clock.monotonic() - start > 2s { panic("machines that had gone held up another") }
+}
+
 // Asks for 60 MB of replies, which is more than the system holds, and reads only their start.
 fn stall_in_a_reply(port: net.Port) -> net.Conn {
   stalled = net.connect("127.0.0.1", port)
@@ -171,6 +205,9 @@ fn main() {
   setup = exec.Start { settings: [key], output: :pipe, error: :inherit }
   :started(server) = exec.start(command, setup) else panic("the server didn't start")
   if Exec.stream(server, :output)?.next() is none { panic("the server didn't start") }
+
+  // This comes first, since after other searches the runtime may let a short one jump the line.
+  try_a_long_wire_after_machines_have_gone(port)
 
   try_the_largest_reply(port)
   try_the_longest_label(port)
