@@ -155,18 +155,22 @@ fn ask(machine: net.Conn, request: Str, size: Int) -> Text {
   reply.utf8_lossy()
 }
 
+fn ask_from_1000_machines(port: net.Port, job: Str) -> List<net.Conn> {
+  machines = List.filled_by(1000, _ => net.connect("127.0.0.1", port))
+  for machine in machines {
+    if Net.write(machine, job) is not :sent { panic("couldn't ask") }
+  }
+
+  machines
+}
+
 // The wire of the machine that stays is long enough to take its turn with the others' searches.
 fn try_a_long_wire_after_machines_have_gone(port: net.Port) {
   short_reply = "OK 1 18.0\n17.5 W101 F8D19\n"
   stays = net.connect("127.0.0.1", port)
   if ask(stays, "MARK W101 35 400\n", short_reply.size) != short_reply { panic("a wrong reply") }
 
-  var others = List<net.Conn>()
-  for _ in 0..1000 { others.push(net.connect("127.0.0.1", port)) }
-  for other in others {
-    if Net.write(other, longest_request_with_zones()) is not :sent { panic("couldn't ask") }
-  }
-
+  others = ask_from_1000_machines(port, longest_request_with_zones())
   _ = tasks.sleep(200ms)
   for other in others { net.reset(other) }
 
@@ -177,6 +181,33 @@ fn try_a_long_wire_after_machines_have_gone(port: net.Port) {
   }
 
   if Clock.monotonic() - start > 2s { panic("machines that had gone held up another") }
+}
+
+// Whatever the others had asked for, and however far they'd got, a machine that's in line behind
+// them is answered once they reset. It has closed its sending side, which mustn't count as going.
+fn try_each_way_of_going(port: net.Port) {
+  reel = longest_request_with_zones()
+  whole_reply = exchange(port, [reel])[0]
+  for job in [reel.repeat(4), "MARK W101 35 400\n" + reel, "MARK A 1000000 14\n" + reel] {
+    for has_finished_sending in [false, true] {
+      others = ask_from_1000_machines(port, job)
+      if has_finished_sending {
+        for other in others { Net.shutdown(other) }
+      }
+
+      stays = net.connect("127.0.0.1", port)
+      if Net.write(stays, reel) is not :sent { panic("couldn't ask") }
+      Net.shutdown(stays)
+      _ = tasks.sleep(600ms)
+      for other in others { net.reset(other) }
+
+      start = Clock.monotonic()
+      var reply = List<u8>()
+      while Net.read(stays, edit reply, 1 << 20) is :ok(_) {}
+      if reply != whole_reply.bytes { panic("a machine that hadn't gone lost its reply") }
+      if Clock.monotonic() - start > 2s { panic("machines that had gone held up one in line") }
+    }
+  }
 }
 
 // Asks for 60 MB of replies, which is more than the system holds, and reads only their start.
@@ -215,6 +246,7 @@ fn main() {
   try_many_machines(port)
   try_the_longest_wire_with_zones(port)
   try_a_short_wire_among_long_searches(port)
+  try_each_way_of_going(port)
 
   // These connections stay open until main ends, so the server has to give up on them.
   _paused = pause_after_a_job(port)
