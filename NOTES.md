@@ -65,6 +65,9 @@ These hold with zones too.
 - Wires with zones that are over 1,000 pitches long take turns with each other. So if a hundred
   of the longest are asked for at once, on four cores, the last may take over 2 s. No other wire waits
   for them.
+- A machine that resets its connection gives up its turn within 0.25 s. One that closes it in the
+  ordinary way keeps its turn for one wire, since until it's sent something it looks the same as one
+  that has only closed its sending side.
 - A connection that begins as HTTP is closed with no message. That takes a whole request line, so
   one that's cut off before its CR or LF gets `no_newline`.
 - Without a valid `SHOP_KEY`, the server doesn't start, and exits with 2. If it can't listen, it

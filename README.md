@@ -233,6 +233,8 @@ No overflow or bad index in this project's code can crash a connection.
 - That the longest wire with 16 zones is answered within 2 s, and doesn't hold up other machines.
   Wires with zones that are over 1,000 pitches long do wait for each other, so many at once take
   longer.
+- That such a search is dropped when its machine resets the connection, and not when it has only
+  closed its sending side.
 - That a client can write 8 MiB of requests before it reads.
 - That a server with little memory says `busy` rather than resetting a machine, and that the sizes
   under [Memory](#memory) are enough. Several planners at once were only tried by hand.
@@ -245,7 +247,7 @@ No overflow or bad index in this project's code can crash a connection.
 - That the check codes match those of a separate implementation of SipHash.
 
 test/run.stet tries the built server with the largest reply, with the longest label, with a job of
-8 MiB, with 200 machines, with 30 of the longest wires with zones at once, and with a shutdown while
-machines have stopped reading. test/memory.stet and slow/memory.stet try it with 16, 64 and 256 MB.
-slow/pause.stet tries it with machines that end a job and then pause for eight minutes. The tests of
-a whole hour use a simulated clock.
+8 MiB, with 200 machines, with 30 of the longest wires with zones at once, with 1,000 machines that
+reset, and with a shutdown while machines have stopped reading. test/memory.stet and slow/memory.stet
+try it with 16, 64 and 256 MB. slow/pause.stet tries it with machines that end a job and then pause
+for eight minutes. The tests of a whole hour use a simulated clock.

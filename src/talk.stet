@@ -21,6 +21,9 @@ const piece_size = 16 << 10
 // Searching a wire that's this many pitches long takes about a millisecond.
 const max_quick_pitches = 1000
 
+// How soon a search is dropped after its machine has reset the connection.
+const reset_check_interval = 250ms
+
 // How long a machine may be silent, or leave a reply unread, such as for a change of reel.
 const max_pause = 1h
 
@@ -124,7 +127,7 @@ fn respond(
   }
 
   claim fails == (send failed _ or place_off_core_if_slow failed listener.EndReason(_))
-  claim never uses network except [send]
+  claim never uses network except [send, Net.peek]
 
   // Nothing is sent off the record.
   claim Sent.new never called
@@ -148,7 +151,8 @@ fn answer(edit connection: listener.Connection, request: Request, key: ShopKey, 
   }
 
   printed = Marker(request.label, key)
-  places = place_off_core_if_slow(request.wire(printed)) catch layout.Refusal(refusal) {
+  wire = request.wire(printed)
+  places = place_off_core_if_slow(wire, connection.socket) catch layout.Refusal(refusal) {
     return send(edit connection, protocol.refusal_line(refusal, printed), edit sent)
   }
 
@@ -157,7 +161,7 @@ fn answer(edit connection: listener.Connection, request: Request, key: ShopKey, 
 
 // A long search runs on a helper thread, so that it doesn't hold up other machines. Any other wire
 // is placed here, so that it doesn't wait in line behind those.
-fn place_off_core_if_slow(wire: search.Wire) -> Placement {
+fn place_off_core_if_slow(wire: search.Wire, socket: net.Conn) -> Placement {
   claim if succeeds { placement.place(wire) returns places and result == places }
   claim if fails layout.Refusal(refusal) { placement.place(wire) fails refusal }
   claim if fails listener.EndReason(_) { wire.zones.size > 0 and wire.length > 1000 * wire.pitch }
@@ -165,8 +169,15 @@ fn place_off_core_if_slow(wire: search.Wire) -> Placement {
   is_quick = wire.zones.is_empty() or wire.length <= max_quick_pitches * wire.pitch
   if is_quick { return placement.place(wire) }
 
-  // There's no result if the connection has been given up, as when a shutdown runs out of time.
-  cores.compute(() => placement.place(wire)) else fail listener.EndReason.aborted
+  // There's no result if the machine has gone, or if a shutdown runs out of time.
+  tasks.cancel_when(() => cores.compute(() => placement.place(wire)), () => wait_for_reset(socket))
+    else fail listener.EndReason.aborted
+}
+
+// Returns once the connection is broken, or this task is canceled. It has to look again and again,
+// since the waits for a close also end when a machine has only closed its sending side.
+fn wait_for_reset(socket: net.Conn) {
+  while Net.peek(socket) is not :broken and tasks.sleep(reset_check_interval) is :woke {}
 }
 
 fn send_markers(
