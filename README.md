@@ -19,7 +19,8 @@ code that the key gives.
 
 ## Memory
 The server may use all the memory of its machine or container, or as much as `STET_MEMORY` says, as
-in `STET_MEMORY=256M`.
+in `STET_MEMORY=256M`. A container's limit also counts the system's buffers for sockets, so there,
+set `STET_MEMORY` to a size from this table, and make the container half as large again.
 
 | For | This is enough |
 |-|-|
@@ -28,9 +29,9 @@ in `STET_MEMORY=256M`.
 | 200 machines and such a planner, at the same time | 256 MB |
 | Each further such planner | 64 MB more |
 
-It lets in one machine for each 1.125 MB, which is 56 with 64 MB and 227 with 256 MB. Any others get
-`busy` before any reply. Those that are let in have room for the longest wires with zones, and for
-128 KB of requests each that wait for their replies.
+It lets in at most one machine for each 1.125 MB, which is 56 with 64 MB and 227 with 256 MB. Any
+others get `busy` before any reply. Each one that's let in has room for the longest wire with zones,
+and for 128 KB of requests that are waiting for their replies.
 
 Count a client that gets further ahead than that as a planner. Planners aren't turned away for the
 size of their jobs. With more of them than the table allows, their writes may stall, and any
@@ -206,7 +207,7 @@ accepts:
   and an error in reply to a line doesn't depend on the key at all. That says nothing of timing.
 
 **From the request to the reply,** for every line that a connection reads:
-- One byte order mark at its start doesn't change its reply.
+- Putting a byte order mark before a line that has none doesn't change its reply.
 - A blank line gets no reply. Any other is accepted exactly when it's a request as described above.
   Otherwise the error names its first problem.
 - The label, length, pitch and zones that are laid out are those in the line.
