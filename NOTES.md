@@ -1,12 +1,5 @@
 # Notes
 
-## Open questions about the spec
-- What should happen when more planners write large jobs at once than README.md's "Memory" allows?
-  A planner can't be told from a machine until it has had replies, which is too late for `busy`. For
-  now each is let in, so their writes may stall, and any connection may be reset, despite rules 9
-  and 15. Five jobs of 8 MiB on a full server of 64 MB do that. A fixed share of the memory for large
-  jobs would protect the other machines, but some planners that get through today would then hang.
-
 ## Rules that must always hold
 These hold with zones too.
 1. I find a whole marker within 75 mm of each end of every wire.
@@ -29,7 +22,8 @@ These hold with zones too.
 13. If I give a known marker, the server never runs with a key that gives its label another code.
 14. Blank lines and byte order marks never change the markers that my wires get.
 15. When I send a job and close my sending side, no wire goes missing in silence: each line that isn't
-    blank gets its reply, in order, up to any error that closes the connection.
+    blank gets its reply, in order, up to any error that closes the connection. This and rule 9 hold
+    within README.md's table of memory, which is the limit on how many planners may write at once.
 
 ## Other rules
 - A wire that gets two markers or more is refused if the pitch is less than a marker's width, even
@@ -43,7 +37,8 @@ These hold with zones too.
 - With or without zones, those 25 mm are 1.6 mm less for each character of the label past 24, down to
   12.2 mm at 32.
 - Labels are case-sensitive, so `W101` and `w101` have different check codes.
-- A cut-off last line of over 1024 bytes gets `line_too_long`, rather than `no_newline`.
+- A cut-off last line of over 1024 bytes, not counting a final CR, gets `line_too_long` rather than
+  `no_newline`. A blank one gets no error at up to 1025 bytes in all, and `line_too_long` from 1026.
 - A connection that's silent for an hour is closed with no message. So is one that reads none of a
   waiting reply for an hour. The server sees reading only in steps of up to about 360 KB, so with
   more than that waiting, a machine that reads under 100 bytes a second may be cut off too.
