@@ -236,6 +236,33 @@ test "the server doesn't start unless the known marker is exactly a marker's tex
   expect_known_marker_refused(shop_key, known, "F8D19")
 }
 
+test "a known marker may have a label of 32 characters, under a key in capitals" {
+  given = [
+    "SHOP_KEY={shop_key.upper_ascii()}",
+    "KNOWN_MARKER=ABCDEFGHIJKLMNOPQRSTUVWXYZ012345 SANPM",
+    "--listen",
+    "127.0.0.1:8090",
+  ]
+  scenarios.run(main, settings: given, () => {
+    expect send("a", "MARK W101 35 400\n") == "OK 1 18.0\n17.5 W101 F8D19\n"
+  })
+}
+
+test "a known marker with a label of 33 characters is refused, though its code is right" {
+  label = "ABCDEFGHIJKLMNOPQRSTUVWXYZ0123456"
+  expect ShopKey.from_hex(shop_key)?.code_for(label) == "J1E2E"
+  expect_known_marker_refused(shop_key.upper_ascii(), "{label} J1E2E", "J1E2E")
+}
+
+test "a bad key is reported before a bad known marker" {
+  scenarios.run(main, autostart: false, () => {
+    run = run_command("SHOP_KEY=00 KNOWN_MARKER=W101 --listen 127.0.0.1:8090")
+    expect run.exit_code == 2
+    expect run.stderr.contains("SHOP_KEY: must be 32 hex digits")
+    expect not run.stderr.contains("KNOWN_MARKER")
+  })
+}
+
 test "a second server on the same port exits with 1, and the first goes on" {
   with_server(() => {
     expect run_command("SHOP_KEY={shop_key} --listen 127.0.0.1:8090").exit_code == 1
@@ -260,6 +287,16 @@ test "a machine that's silent for 59 minutes carries on, even in the middle of a
       wait(59m)
       expect send("a", rest) == "OK 1 18.0\n10.0 W101 F8D19\n"
     }
+  })
+}
+
+test "a blank line breaks a silence" {
+  with_server(() => {
+    expect send("a", "MARK W101 35 400\n") == "OK 1 18.0\n17.5 W101 F8D19\n"
+    wait(59m)
+    expect send("a", "\n") == ""
+    wait(59m)
+    expect send("a", "MARK W101 35 400\n") == "OK 1 18.0\n17.5 W101 F8D19\n"
   })
 }
 

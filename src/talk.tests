@@ -355,6 +355,39 @@ test "a byte order mark counts toward the 1024 bytes, which limit a blank line t
   expect write_then_read(bom + each("MARK W101 35 400", "").pad_end(1022) + "\n") == too_long_line
 }
 
+test "a label may be one of the protocol's words" {
+  expect write_then_read("MARK AVOID 35 400\nMARK MARK 35 400\nMARK\u{c}W101\r0035\t0400\n")
+    == "OK 1 19.6\n17.5 AVOID A69AW\nOK 1 18.0\n17.5 MARK EPK3Q\n" + short_reply
+}
+
+test "a line with several problems gets the first" {
+  job = "MARK Wé 0 0 X\nMARK Wé 0 0 AVOID 9\nMARK W101 0 0 AVOID 9\nMARK W101 17 1\n"
+  expect write_then_read(job + short_request)
+    == "ERR bad_fields expected MARK LABEL LENGTH PITCH\n"
+      + "ERR bad_label a label is 1 to 32 printable ASCII characters\n"
+      + "ERR bad_length a length is a whole number of mm from 1 to 1000000\n"
+      + "ERR wire_too_short the marker is 18.0 mm wide\n"
+      + short_reply
+}
+
+// The first wire is just long enough to be searched on a helper thread, and the second just isn't.
+test "a job goes on after a wire of about 1,000 pitches with a zone" {
+  (length, tenth) = each((100_001, 5), (100_000, 0))
+  later_centers = List.filled_by(999, i => "{150 + 100 * i}.{tenth}").join(" ")
+  expect write_then_read("MARK W101 {length} 100 AVOID 0-57\n\n{bom}{short_request}MARK")
+    == w101_at("66.0 {later_centers}") + short_reply + no_newline_line
+}
+
+test "a blank line or a byte order mark doesn't let HTTP in" {
+  expect write_then_read(each("\n", bom) + "GET / HTTP/1.1\r\n" + short_request)
+    == unknown_command_line
+}
+
+test "a blank last line with no newline is too long only from 1026 bytes" {
+  (size, error) = each((1024, ""), (1025, ""), (1026, too_long_line))
+  expect write_then_read(short_request + " ".repeat(size)) == short_reply + error
+}
+
 // A line of a job file, as any editor might save it. With no wire, it's blank.
 data JobLine { has_bom: Bool, before: Spacing, wire: JobWire?, after: Spacing }
 
@@ -457,6 +490,20 @@ test "on a full server, a connection that has never asked for anything gives way
   expect outcomes.get("cutter") == Outcome { text: short_reply }
   expect outcomes.get("silent")?.text == busy_line
   expect outcomes.get("silent")?.end == :ended
+}
+
+test "on a full server, a connection that has sent only a blank line keeps its place" {
+  outcomes = observe(
+    [
+      machine("first", [test_peers.send(0, "\n"), test_peers.send(15_000, short_request)]),
+      machine("second", [], connects_at_ms: 10_010),
+    ],
+    20s,
+    listener.Options { ..options, max_connections: 1 },
+  )
+
+  expect outcomes.get("second") == Outcome { text: busy_line, end: :ended }
+  expect outcomes.get("first") == Outcome { text: short_reply }
 }
 
 // Its reply is about 190 KB, which is more than the network holds for a machine that doesn't read.
