@@ -4,6 +4,7 @@ import ./marker { Label, Marker, max_label_size }
 import ./reply_spec
 import ./search { Wire, Zone }
 
+pub const max_line_size = 1024
 const max_zones = 16
 const byte_order_mark = "\u{feff}"
 
@@ -17,17 +18,15 @@ pub fn Request.wire(self, marker: Marker) -> Wire {
   Wire { length: @length, pitch: @pitch, width: marker.width, zones: @zones }
 }
 
+// Returns the part of a line that holds its request, or none if the line is blank.
+//
 // A job file may begin with a byte order mark. Files get joined together, so any line may.
-pub fn strip_byte_order_mark(line: [u8]) -> [u8] {
-  claim result == reply_spec.content(line)
+pub fn request_text(line: [u8]) -> [u8]? {
+  claim (result is none) == reply_spec.is_blank(line)
+  claim if result is some(text) { text == reply_spec.content(line) }
 
-  line.strip_prefix(byte_order_mark) else line
-}
-
-pub fn is_blank(line: [u8]) -> Bool {
-  claim result == reply_spec.is_blank(line)
-
-  strip_byte_order_mark(line).words().first() is none
+  text = line.strip_prefix(byte_order_mark) else line
+  if text.words().first() is none { none } else { text }
 }
 
 pub type BadRequest = unknown_command | bad_fields | bad_label | bad_length | bad_pitch | bad_zone
@@ -156,7 +155,7 @@ pub fn marker_line(center: Int, marker: Marker) -> Text {
 
 fn format_mm(tenths: Int) -> Text { "{tenths / tenths_per_mm}.{tenths % tenths_per_mm}" }
 
-pub fn error_line(code: Str, message: Str) -> Text { "ERR {code} {message}\n" }
+fn error_line(code: Str, message: Str) -> Text { "ERR {code} {message}\n" }
 
 pub fn bad_request_line(problem: BadRequest) -> Text {
   claim result.bytes == reply_spec.rejection(problem)
@@ -174,4 +173,15 @@ pub fn refusal_line(refusal: layout.Refusal, marker: Marker) -> Text {
   claim result.bytes == reply_spec.refusal(refusal, marker.width)
 
   error_line(refusal.name, "the marker is {format_mm(marker.width)} mm wide")
+}
+
+// The errors that end a connection without answering a whole line.
+pub type ClosingError = line_too_long | no_newline | busy
+
+pub fn closing_line(error: ClosingError) -> Text {
+  error_line(error.name, match error {
+    :line_too_long => "a line is at most {max_line_size} bytes"
+    :no_newline => "the last line has no newline"
+    :busy => "the server is full, so try again later"
+  })
 }

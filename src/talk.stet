@@ -9,11 +9,9 @@ import ./layout
 import ./marker { Marker }
 import ./outgoing { Sent, max_backlog_size, send }
 import ./placement { Placement }
-import ./protocol { Request }
+import ./protocol { Request, max_line_size }
 import ./reply_spec
 import ./search
-
-const max_line_size = 1024
 
 // A long reply is sent in pieces of about this size, so a client that reads slowly holds little.
 const piece_size = 16 << 10
@@ -63,18 +61,18 @@ pub fn serve_machine(edit connection: listener.Connection, key: ShopKey) {
 
 // The error for a line that couldn't be read whole, if that's how the connection ended.
 fn last_line_error(edit connection: listener.Connection, reason: listener.EndReason) -> Text? {
-  too_long = protocol.error_line("line_too_long", "a line is at most {max_line_size} bytes")
+  too_long = protocol.closing_line(:line_too_long)
   if reason is :too_long { return too_long }
   if reason is not :closed { return none }
 
   // This fails if no line was begun, or if the listener closed a connection that began as HTTP.
   line = connection.read_some(max_line_size + "\r\n".size) catch _ { return none }
-  if protocol.is_blank(line) { return none }
+  if protocol.request_text(line) is none { return none }
 
   // The listener doesn't refuse a line that's one byte too long until it has seen the next byte.
   if (line.strip_suffix("\r") else line).size > max_line_size { return too_long }
 
-  protocol.error_line("no_newline", "the last line has no newline")
+  protocol.closing_line(:no_newline)
 }
 
 fn handle_connection(edit connection: listener.Connection, key: ShopKey) {
@@ -132,9 +130,8 @@ fn respond(
   // Nothing is sent off the record.
   claim Sent.new never called
 
-  if protocol.is_blank(line) { return :read_on }
-
-  request = protocol.parse_request(protocol.strip_byte_order_mark(line)) catch problem {
+  text = protocol.request_text(line) else return :read_on
+  request = protocol.parse_request(text) catch problem {
     send(edit connection, protocol.bad_request_line(problem), edit sent)
 
     // The client may be speaking some other protocol.
@@ -210,7 +207,7 @@ fn send_markers(
 // The listener calls this whenever a connection ends, unless serve_machine returned normally.
 pub fn send_goodbye(socket: net.Conn, reason: listener.EndReason) {
   line = match reason {
-    :full => protocol.error_line("busy", "the server is full, so try again later")
+    :full => protocol.closing_line(:busy)
     :too_long | :draining | :idle | :stopped(_) | :closed | :aborted => return
   }
 
