@@ -10,6 +10,7 @@ import settings
 import tasks
 import server/listener
 import ./check_code { ShopKey }
+import ./listening
 import ./marker
 import ./talk
 
@@ -56,7 +57,7 @@ fn main() {
   has_listened = listener.serve(
     address.host,
     address.port,
-    talk.options,
+    listening.options,
     port => Console.line("listening on {address.line_with_port(port)}"),
     connection => talk.serve_machine(edit connection, key),
     talk.send_goodbye,

@@ -1,4 +1,4 @@
-// Sends replies, and keeps the record of them that the claims in talk.stet are about.
+// Sends replies, and keeps the record of them that the claims on replies are about.
 //
 // It's a module of its own so that only a real send can add to that record.
 import server/listener

@@ -1,44 +1,16 @@
 // Handles one connection: it reads each request, and sends the reply.
-import cores
 import net
-import tasks
 import server/listener
 import ./check_code { ShopKey }
 import ./delivery
 import ./layout
+import ./listening { max_pause }
+import ./long_search { place_unless_machine_goes }
 import ./marker { Marker }
-import ./outgoing { Sent, max_backlog_size, send }
-import ./placement { Placement }
+import ./outgoing { Sent, send }
+import ./pieces
 import ./protocol { Request, max_line_size }
 import ./reply_spec
-import ./search
-
-// A long reply is sent in pieces of about this size, so a client that reads slowly holds little.
-const piece_size = 16 << 10
-
-// Searching a wire that's this many pitches long takes about a millisecond.
-const max_quick_pitches = 1000
-
-// How soon a search is dropped after its machine has reset the connection.
-const reset_check_interval = 250ms
-
-// How long a machine may be silent, or leave a reply unread, such as for a change of reel.
-const max_pause = 1h
-
-pub const options: listener.Options = listener.Options {
-  idle_timeout: max_pause,
-  write_timeout: max_pause,
-  shutdown_timeout: 4s,
-  // A backlog takes up to three times its size while it grows.
-  limits: tasks.Limits { cpu: :per_slice(10s), memory: 3 * max_backlog_size + (1 << 20) },
-  // Otherwise a new machine would wait in line behind the long searches of other new ones.
-  queues_new_callers: false,
-  files_per_connection: 0,
-  // The listener admits machines by this, and if they hold more, some are reset in mid-job. It's
-  // for the moved centers of the longest wire (286 KB, at 4 bytes a marker), a piece of the reply,
-  // the tasks' stacks, and 128 KB of backlog. README.md says what a larger backlog needs.
-  memory_per_connection: 576 << 10,
-}
 
 type Next = read_on | close
 
@@ -124,7 +96,7 @@ fn respond(
       == (reply_spec.content(line).word_list().first() is some(word) and word != "MARK".bytes)
   }
 
-  claim fails == (send failed _ or place_off_core_if_slow failed listener.EndReason(_))
+  claim fails == (send failed _ or place_unless_machine_goes failed listener.EndReason(_))
   claim never uses network except [send, Net.peek]
 
   // Nothing is sent off the record.
@@ -149,59 +121,11 @@ fn answer(edit connection: listener.Connection, request: Request, key: ShopKey, 
 
   printed = Marker(request.label, key)
   wire = request.wire(printed)
-  places = place_off_core_if_slow(wire, connection.socket) catch layout.Refusal(refusal) {
+  places = place_unless_machine_goes(wire, connection.socket) catch layout.Refusal(refusal) {
     return send(edit connection, protocol.refusal_line(refusal, printed), edit sent)
   }
 
-  send_markers(edit connection, places, printed, edit sent)
-}
-
-// A long search runs on a helper thread, so that it doesn't hold up other machines. Any other wire
-// is placed here, so that it doesn't wait in line behind those.
-fn place_off_core_if_slow(wire: search.Wire, socket: net.Conn) -> Placement {
-  claim if succeeds { placement.place(wire) returns places and result == places }
-  claim if fails layout.Refusal(refusal) { placement.place(wire) fails refusal }
-  claim if fails listener.EndReason(_) { wire.zones.size > 0 and wire.length > 1000 * wire.pitch }
-
-  is_quick = wire.zones.is_empty() or wire.length <= max_quick_pitches * wire.pitch
-  if is_quick { return placement.place(wire) }
-
-  // There's no result if the machine has gone, or if a shutdown runs out of time.
-  tasks.cancel_when(() => cores.compute(() => placement.place(wire)), () => wait_for_reset(socket))
-    else fail listener.EndReason.aborted
-}
-
-// Returns once the connection is broken, or this task is canceled. It has to look again and again,
-// since the waits for a close also end when a machine has only closed its sending side.
-fn wait_for_reset(socket: net.Conn) {
-  while Net.peek(socket) is not :broken and tasks.sleep(reset_check_interval) is :woke {}
-}
-
-fn send_markers(
-  edit connection: listener.Connection,
-  places: Placement,
-  printed: Marker,
-  edit sent: Sent,
-) {
-  // However the reply is cut into pieces, it has every position once, in order.
-  claim if succeeds {
-    sent.bytes == old sent.bytes + reply_spec.markers(places, printed, places.count())
-  }
-
-  var piece = protocol.header_line(places.count(), printed)
-  for index in 0..places.count() {
-    invariant sent.bytes + piece.bytes
-      == old sent.bytes + reply_spec.markers(places, printed, index)
-
-    if piece.size >= piece_size {
-      send(edit connection, piece, edit sent)
-      piece.clear()
-    }
-
-    piece.add(protocol.marker_line(places.center(index), printed))
-  }
-
-  send(edit connection, piece, edit sent)
+  pieces.send_markers(edit connection, places, printed, edit sent)
 }
 
 // The listener calls this whenever a connection ends, unless serve_machine returned normally.

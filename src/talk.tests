@@ -1,8 +1,10 @@
 // Scripted cutting machines talk to the real listener. Their replies are judged as text, by the
 // spec's words, so these tests cover the path from the socket to the proved layout and back.
 import fake_net
+import tasks
 import test_peers { Client, Step, with_peers }
 import server/fakes { FakeSignal }
+import ./listening { options }
 
 with fake_net
 
