@@ -10,6 +10,7 @@ import settings
 import tasks
 import server/listener
 import ./check_code { ShopKey }
+import ./ending
 import ./listening
 import ./marker
 import ./talk
@@ -60,7 +61,7 @@ fn main() {
     listening.options,
     port => Console.line("listening on {address.line_with_port(port)}"),
     connection => talk.serve_machine(edit connection, key),
-    talk.send_goodbye,
+    ending.send_goodbye,
   )
   if not has_listened { tasks.quit(1) }
 }

@@ -1,10 +1,8 @@
 // Handles one connection: it reads each request, and sends the reply.
-import net
 import server/listener
 import ./check_code { ShopKey }
-import ./delivery
+import ./ending
 import ./layout
-import ./listening { max_pause }
 import ./long_search { place_unless_machine_goes }
 import ./marker { Marker }
 import ./outgoing { Sent, send }
@@ -14,40 +12,17 @@ import ./reply_spec
 
 type Next = read_on | close
 
-// Answers a machine's requests, and then sees that the last replies reach it.
+// Answers a machine's requests, and then ends its connection.
 pub fn serve_machine(edit connection: listener.Connection, key: ShopKey) {
-  handle_connection(edit connection, key) catch reason {
-    if last_line_error(edit connection, reason) is some(error) {
-      var sent = Sent.new()
-      send(edit connection, error, edit sent)
-      connection.mark_idle()
-    }
+  var failure: listener.EndReason? = none
+  answer_requests(edit connection, key) catch reason { failure = reason }
+  ending.finish(edit connection, failure)
 
-    if reason is :closed | :idle | :too_long { delivery.finish(connection.socket, max_pause) }
-    fail reason
-  }
-
-  connection.mark_idle()
-  delivery.finish(connection.socket, max_pause)
+  if failure is some(reason) { fail reason }
 }
 
-// The error for a line that couldn't be read whole, if that's how the connection ended.
-fn last_line_error(edit connection: listener.Connection, reason: listener.EndReason) -> Text? {
-  too_long = protocol.closing_line(:line_too_long)
-  if reason is :too_long { return too_long }
-  if reason is not :closed { return none }
-
-  // This fails if no line was begun, or if the listener closed a connection that began as HTTP.
-  line = connection.read_some(max_line_size + "\r\n".size) catch _ { return none }
-  if protocol.request_text(line) is none { return none }
-
-  // The listener doesn't refuse a line that's one byte too long until it has seen the next byte.
-  if (line.strip_suffix("\r") else line).size > max_line_size { return too_long }
-
-  protocol.closing_line(:no_newline)
-}
-
-fn handle_connection(edit connection: listener.Connection, key: ShopKey) {
+// Returns when a reply calls for closing the connection, and fails if it ends in any other way.
+fn answer_requests(edit connection: listener.Connection, key: ShopKey) {
   // Each line is answered once, before the next is read.
   claim before respond(_, line, _, _) {
     respond.calls.size + 1 == listener.Connection.read_line.calls.size
@@ -126,14 +101,4 @@ fn answer(edit connection: listener.Connection, request: Request, key: ShopKey, 
   }
 
   pieces.send_markers(edit connection, places, printed, edit sent)
-}
-
-// The listener calls this whenever a connection ends, unless serve_machine returned normally.
-pub fn send_goodbye(socket: net.Conn, reason: listener.EndReason) {
-  line = match reason {
-    :full => protocol.closing_line(:busy)
-    :too_long | :draining | :idle | :stopped(_) | :closed | :aborted => return
-  }
-
-  _ = Net.write(socket, line)
 }

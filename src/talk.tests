@@ -1,6 +1,7 @@
 // Scripted cutting machines talk to the real listener. Their replies are judged as text, by the
 // spec's words, so these tests cover the path from the socket to the proved layout and back.
 import fake_net
+import net
 import tasks
 import test_peers { Client, Step, with_peers }
 import server/fakes { FakeSignal }
@@ -27,7 +28,7 @@ fn serve(settings: listener.Options) -> Bool {
     settings,
     _ => {},
     connection => serve_machine(edit connection, key),
-    send_goodbye,
+    ending.send_goodbye,
   )
 }
 
@@ -678,46 +679,45 @@ fn expect_place_held(steps: [Step], time: Duration) -> Outcome {
 }
 
 // The ways in which a job can end its connection, each with the error that it gets.
-fn each_ending() -> (Step, Text) {
+fn each_ending() -> (List<Step>, Text) {
+  stop_sending = Step { action: :shutdown }
   each(
-    (Step { action: :shutdown }, ""),
-    (test_peers.send(0, "HELLO\n"), unknown_command_line),
-    (test_peers.send(0, "x".repeat(2000)), too_long_line),
+    ([stop_sending], ""),
+    ([test_peers.send(0, " "), stop_sending], ""),
+    ([test_peers.send(0, "MARK"), stop_sending], no_newline_line),
+    ([test_peers.send(0, "HELLO\n")], unknown_command_line),
+    ([test_peers.send(0, "x".repeat(2000))], too_long_line),
   )
 }
 
 test "a finished connection is kept until the machine has its last replies, through each pause"
     with Signal = no_shutdown, Net = LateDelivery([59m, 118m]) {
-  (ending, error) = each_ending()
-  expect expect_place_held([ending], 118m) == Outcome { text: short_reply + error, end: :ended }
-}
-
-test "a connection whose last line was cut off is kept in the same way"
-    with Signal = no_shutdown, Net = LateDelivery([59m, 118m]) {
-  expect expect_place_held([test_peers.send(0, "MARK"), Step { action: :shutdown }], 118m)
-    == Outcome { text: short_reply + no_newline_line, end: :ended }
+  (last_steps, error) = each_ending()
+  expect expect_place_held(last_steps, 118m) == Outcome { text: short_reply + error, end: :ended }
 }
 
 // Otherwise one that reads to the end would wait until the server saw that it had everything.
 test "a machine is told at once that its connection is finished" with Net = LateDelivery([24h]) {
-  (ending, error) = each_ending()
-  outcomes = observe([machine("cutter", [test_peers.send(0, short_request), ending])], 1s, options)
+  (last_steps, error) = each_ending()
+  outcomes =
+    observe([machine("cutter", [test_peers.send(0, short_request)] + last_steps)], 1s, options)
   expect outcomes.get("cutter") == Outcome { text: short_reply + error, end: :ended }
 }
 
 test "a finished connection is given up when the machine has received nothing for an hour"
     with Signal = no_shutdown, Net = LateDelivery([10m, 24h]) {
-  _ = expect_place_held([each_ending().0], 70m)
+  _ = expect_place_held(each_ending().0, 70m)
 }
 
 test "a finished connection is given up as soon as the machine resets it"
     with Signal = no_shutdown, Net = LateDelivery([24h], resets_at: 5m) {
-  _ = expect_place_held([each_ending().0, Step { after_ms: 5m.ms(), action: :reset }], 5m)
+  _ = expect_place_held(each_ending().0 + [Step { after_ms: 5m.ms(), action: :reset }], 5m)
 }
 
 test "a machine that's still reading after an hour of silence gets its last replies"
     with Signal = no_shutdown, Net = LateDelivery([40m, 80m]) {
-  expect expect_place_held([], 80m) == Outcome { text: short_reply, end: :ended }
+  steps: List<Step> = each([], [test_peers.send(0, "MARK W101 2")])
+  expect expect_place_held(steps, 80m) == Outcome { text: short_reply, end: :ended }
 }
 
 test "a planner can write the rest of its job after a bad line, while replies wait for it"
@@ -728,10 +728,20 @@ test "a planner can write the rest of its job after a bad line, while replies wa
 
 test "a shutdown doesn't wait long for a finished connection's last replies"
     with Signal = FakeSignal { at_ms: 30m.ms() }, Net = LateDelivery([24h]) {
-  (ending, error) = each_ending()
+  (last_steps, error) = each_ending()
   start = Clock.monotonic()
-  outcomes = observe([machine("cutter", [test_peers.send(0, short_request), ending])], 1h, options)
+  outcomes =
+    observe([machine("cutter", [test_peers.send(0, short_request)] + last_steps)], 1h, options)
 
   expect outcomes.get("cutter") == Outcome { text: short_reply + error, end: :ended }
   expect 30m <= Clock.monotonic() - start <= 30m + 4s
+}
+
+test "a shutdown doesn't reset a machine that fell silent in the middle of a line"
+    with Signal = FakeSignal { at_ms: 90m.ms() }, Net = LateDelivery([24h]) {
+  start = Clock.monotonic()
+  outcomes = observe([machine("cutter", [test_peers.send(0, short_request + "MARK")])], 2h, options)
+
+  expect outcomes.get("cutter") == Outcome { text: short_reply, end: :ended }
+  expect 90m <= Clock.monotonic() - start <= 90m + 4s
 }
