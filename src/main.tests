@@ -1,12 +1,14 @@
 // These tests run the real main on a simulated network and clock.
 import server/scenarios { checkpoint, kill, run_command, send_sigterm, start, wait, write_bytes }
+import /test/samples {
+  markers_at, sample_key, second_reply, second_request, short_reply, short_request, too_long_line,
+  unknown_command_line,
+}
 
 with scenarios
 
-const shop_key = "000102030405060708090a0b0c0d0e0f"
-
 fn with_server(scenario: fn()) {
-  scenarios.run(main, settings: ["SHOP_KEY={shop_key}", "--listen", "127.0.0.1:8090"], scenario)
+  scenarios.run(main, settings: ["SHOP_KEY={sample_key}", "--listen", "127.0.0.1:8090"], scenario)
 }
 
 // Sends text on the named connection, which stays open, and returns what arrives within a second.
@@ -18,17 +20,17 @@ test "a reply has the position and the text of each marker" {
   with_server(() => {
     expect send("a", "MARK W101 1000 400\n")
       == "OK 4 18.0\n34.0 W101 F8D19\n344.7 W101 F8D19\n655.4 W101 F8D19\n966.0 W101 F8D19\n"
-    expect send("a", "MARK W101 35 400\r\n") == "OK 1 18.0\n17.5 W101 F8D19\n"
+    expect send("a", "MARK W101 35 400\r\n") == short_reply
   })
 }
 
 test "a wire gets one marker until two leave 25 mm bare, whatever the pitch" {
   (request, reply) = each(
-    ("MARK 2W101A22N 60 300", "OK 1 26.0\n30.0 2W101A22N M2480\n"),
-    ("MARK W101 36 400", "OK 1 18.0\n18.0 W101 F8D19\n"),
-    ("MARK W101 85 400", "OK 1 18.0\n42.5 W101 F8D19\n"),
-    ("MARK W101 85 10", "OK 1 18.0\n42.5 W101 F8D19\n"),
-    ("MARK W101 86 400", "OK 2 18.0\n34.0 W101 F8D19\n52.0 W101 F8D19\n"),
+    ("MARK 2W101A22N 60 300", markers_at("30.0", "26.0", "2W101A22N M2480")),
+    ("MARK W101 36 400", markers_at("18.0")),
+    ("MARK W101 85 400", markers_at("42.5")),
+    ("MARK W101 85 10", markers_at("42.5")),
+    ("MARK W101 86 400", markers_at("34.0 52.0")),
   )
   with_server(() => { expect send("a", "{request}\n") == reply })
 }
@@ -63,17 +65,15 @@ test "a refused wire gets one line, and the connection goes on" {
     ("MARK W101 900 0", "ERR bad_pitch a pitch is a whole number of mm from 1 to 1000000"),
   )
   with_server(() => {
-    expect send("a", "{request}\nMARK W101 35 400\n") == "{reply}\nOK 1 18.0\n17.5 W101 F8D19\n"
+    expect send("a", "{request}\n{short_request}") == "{reply}\n{short_reply}"
   })
 }
 
 test "an unknown command or a line that's too long closes the connection" {
-  (request, error) = each(
-    ("HELLO", "ERR unknown_command expected MARK LABEL LENGTH PITCH\n"),
-    ("MARK W101 35 400".pad_end(1025), "ERR line_too_long a line is at most 1024 bytes\n"),
-  )
+  (request, error) =
+    each(("HELLO", unknown_command_line), ("MARK W101 35 400".pad_end(1025), too_long_line))
   with_server(() => {
-    reply = write_bytes("a", "{request}\nMARK W101 35 400\n", 1s)
+    reply = write_bytes("a", "{request}\n{short_request}", 1s)
     expect reply.bytes() == error
     expect reply.is_closed()
   })
@@ -81,7 +81,7 @@ test "an unknown command or a line that's too long closes the connection" {
 
 test "a line of 1024 bytes is answered, with either ending" {
   line = "MARK W101 35 400".pad_end(1024) + each("\n", "\r\n")
-  with_server(() => { expect send("a", line) == "OK 1 18.0\n17.5 W101 F8D19\n" })
+  with_server(() => { expect send("a", line) == short_reply })
 }
 
 test "a label of 24 characters makes a marker of 50 mm" {
@@ -89,12 +89,6 @@ test "a label of 24 characters makes a marker of 50 mm" {
   with_server(() => {
     expect send("a", "MARK {label} 99 400\n") == "OK 1 50.0\n49.5 {label} 7NYKV\n"
   })
-}
-
-// The reply that has a marker of this width and text at each of these centers.
-fn markers_at(centers: Str, width: Str, text: Str) -> Text {
-  lines = centers.words().map(center => "{center} {text}\n")
-  "OK {lines.size} {width}\n" + lines.join("")
 }
 
 test "a label of up to 32 characters is printed whole, with a code that's made from all of it" {
@@ -139,21 +133,21 @@ test "a panel wire that can't be marked is refused, and the connection goes on" 
     ("1000 400 AVOID 0-16", "no_room"),
   )
   with_server(() => {
-    expect send("a", "MARK {panel_label} {fields}\nMARK W101 35 400\n")
-      == "ERR {code} the marker is 59.6 mm wide\nOK 1 18.0\n17.5 W101 F8D19\n"
+    expect send("a", "MARK {panel_label} {fields}\n{short_request}")
+      == "ERR {code} the marker is 59.6 mm wide\n{short_reply}"
   })
 }
 
 test "a check code outlasts a restart, and depends on the key" {
   with_server(() => {
-    expect send("a", "MARK W101 35 400\n") == "OK 1 18.0\n17.5 W101 F8D19\n"
+    expect send("a", short_request) == short_reply
 
     kill()
     start([])
-    expect send("b", "MARK W101 20 90\n") == "OK 1 18.0\n10.0 W101 F8D19\n"
+    expect send("b", "MARK W101 20 90\n") == markers_at("10.0")
 
     start(["SHOP_KEY=ffffffffffffffffffffffffffffffff"])
-    expect send("c", "MARK W101 35 400\n") == "OK 1 18.0\n17.5 W101 Y3BP9\n"
+    expect send("c", short_request) == "OK 1 18.0\n17.5 W101 Y3BP9\n"
   })
 }
 
@@ -177,17 +171,17 @@ test "under another key, nothing in a conversation differs but the check codes" 
     other_key = "ffffffffffffffffffffffffffffffff"
     start(["SHOP_KEY={other_key}"])
     expect send("b", requests) == under_first_key.replace("F8D19", "Y3BP9")
-    expect not since.was_logged(shop_key) and not since.was_logged(other_key)
+    expect not since.was_logged(sample_key) and not since.was_logged(other_key)
   })
 }
 
 test "the server doesn't start without a valid key, and doesn't log a mistyped one" {
-  (variable, reason) = each(("", "isn't set"), ("SHOP_KEY={shop_key}0", "must be 32 hex digits"))
+  (variable, reason) = each(("", "isn't set"), ("SHOP_KEY={sample_key}0", "must be 32 hex digits"))
   scenarios.run(main, autostart: false, () => {
     since = checkpoint()
     expect run_command("{variable} --listen 127.0.0.1:8090").exit_code == 2
     expect since.was_logged("SHOP_KEY: {reason}")
-    expect not since.was_logged(shop_key)
+    expect not since.was_logged(sample_key)
   })
 }
 
@@ -195,9 +189,9 @@ const mistyped_key = "000102030405060708090a0b0c0d0e0e"
 
 test "the server starts with a key that gives the known marker, or if there's none" {
   (key, known, request, reply) = each(
-    (shop_key, "W101 F8D19", "MARK W102 35 400\n", "OK 1 18.0\n17.5 W102 HANEV\n"),
-    (shop_key, "{panel_label} N0BVQ"[..], "MARK W101 35 400\n", "OK 1 18.0\n17.5 W101 F8D19\n"),
-    (mistyped_key, "W101 99GSJ", "MARK W101 35 400\n", "OK 1 18.0\n17.5 W101 99GSJ\n"),
+    (sample_key, "W101 F8D19", second_request, second_reply),
+    (sample_key, "{panel_label} N0BVQ"[..], short_request, short_reply),
+    (mistyped_key, "W101 99GSJ", short_request, "OK 1 18.0\n17.5 W101 99GSJ\n"),
   )
   var given = ["SHOP_KEY={key}", "--listen", "127.0.0.1:8090"].list()
   if each(true, false) { given.push("KNOWN_MARKER={known}") }
@@ -231,27 +225,25 @@ test "the server doesn't start unless the known marker is exactly a marker's tex
     "W101 F8D19 ",
     "W101 F8D1",
     "",
-    shop_key,
+    sample_key,
   )
-  expect_known_marker_refused(shop_key, known, "F8D19")
+  expect_known_marker_refused(sample_key, known, "F8D19")
 }
 
 test "a known marker may have a label of 32 characters, under a key in capitals" {
   given = [
-    "SHOP_KEY={shop_key.upper_ascii()}",
+    "SHOP_KEY={sample_key.upper_ascii()}",
     "KNOWN_MARKER=ABCDEFGHIJKLMNOPQRSTUVWXYZ012345 SANPM",
     "--listen",
     "127.0.0.1:8090",
   ]
-  scenarios.run(main, settings: given, () => {
-    expect send("a", "MARK W101 35 400\n") == "OK 1 18.0\n17.5 W101 F8D19\n"
-  })
+  scenarios.run(main, settings: given, () => { expect send("a", short_request) == short_reply })
 }
 
 test "a known marker with a label of 33 characters is refused, though its code is right" {
   label = "ABCDEFGHIJKLMNOPQRSTUVWXYZ0123456"
-  expect ShopKey.from_hex(shop_key)?.code_for(label) == "J1E2E"
-  expect_known_marker_refused(shop_key.upper_ascii(), "{label} J1E2E", "J1E2E")
+  expect ShopKey.from_hex(sample_key)?.code_for(label) == "J1E2E"
+  expect_known_marker_refused(sample_key.upper_ascii(), "{label} J1E2E", "J1E2E")
 }
 
 test "a bad key is reported before a bad known marker" {
@@ -265,15 +257,15 @@ test "a bad key is reported before a bad known marker" {
 
 test "a second server on the same port exits with 1, and the first goes on" {
   with_server(() => {
-    expect run_command("SHOP_KEY={shop_key} --listen 127.0.0.1:8090").exit_code == 1
-    expect send("a", "MARK W101 35 400\n") == "OK 1 18.0\n17.5 W101 F8D19\n"
+    expect run_command("SHOP_KEY={sample_key} --listen 127.0.0.1:8090").exit_code == 1
+    expect send("a", short_request) == short_reply
   })
 }
 
 // A web page could otherwise have a browser in the shop post requests.
 test "a connection that begins as HTTP is closed with no message" {
   with_server(() => {
-    reply = write_bytes("a", "POST / HTTP/1.1\r\nhost: a\r\n\r\nMARK W101 35 400\n", 1s)
+    reply = write_bytes("a", "POST / HTTP/1.1\r\nhost: a\r\n\r\n{short_request}", 1s)
     expect reply.is_closed() and reply.bytes().is_empty()
   })
 }
@@ -281,29 +273,29 @@ test "a connection that begins as HTTP is closed with no message" {
 test "a machine that's silent for 59 minutes carries on, even in the middle of a line" {
   (first_part, rest) = each(("", "MARK W101 20 90\n"), ("MARK W101 2", "0 90\n"))
   with_server(() => {
-    expect send("a", "MARK W101 35 400\n") == "OK 1 18.0\n17.5 W101 F8D19\n"
+    expect send("a", short_request) == short_reply
     for _ in 0..2 {
       expect send("a", first_part) == ""
       wait(59m)
-      expect send("a", rest) == "OK 1 18.0\n10.0 W101 F8D19\n"
+      expect send("a", rest) == markers_at("10.0")
     }
   })
 }
 
 test "a blank line breaks a silence" {
   with_server(() => {
-    expect send("a", "MARK W101 35 400\n") == "OK 1 18.0\n17.5 W101 F8D19\n"
+    expect send("a", short_request) == short_reply
     wait(59m)
     expect send("a", "\n") == ""
     wait(59m)
-    expect send("a", "MARK W101 35 400\n") == "OK 1 18.0\n17.5 W101 F8D19\n"
+    expect send("a", short_request) == short_reply
   })
 }
 
 test "a connection that's silent for an hour is closed with no message" {
   unfinished_line = each("", "MARK W101 2")
   with_server(() => {
-    expect send("a", "MARK W101 35 400\n{unfinished_line}").starts_with("OK 1 ")
+    expect send("a", short_request + unfinished_line).starts_with("OK 1 ")
     wait(1h - 5s)
     expect not write_bytes("a", "", 1s).is_closed()
 
@@ -314,7 +306,7 @@ test "a connection that's silent for an hour is closed with no message" {
 
 test "a shutdown doesn't wait for an idle client" {
   with_server(() => {
-    expect send("a", "MARK W101 35 400\n").starts_with("OK 1 ")
+    expect send("a", short_request).starts_with("OK 1 ")
     since = checkpoint()
     send_sigterm()
     expect since.exit_codes() == [0]

@@ -5,6 +5,10 @@ import net
 import tasks
 import test_peers { Client, Step, with_peers }
 import server/fakes { FakeSignal }
+import /test/samples {
+  bom, busy_line, markers_at, no_newline_line, sample_key, second_reply, second_request,
+  short_reply, short_request, too_long_line, unknown_command_line,
+}
 import ./listening { options }
 
 with fake_net
@@ -17,7 +21,7 @@ data Wire { label: Text, length: Int, pitch: Int }
 fn Wire.request(self) -> Text { "MARK {@label} {@length} {@pitch}\n" }
 
 fn shop_key() -> ShopKey {
-  ShopKey.from_hex("000102030405060708090a0b0c0d0e0f") else panic("the test's key isn't valid")
+  ShopKey.from_hex(sample_key) else panic("the test's key isn't valid")
 }
 
 fn serve(settings: listener.Options) -> Bool {
@@ -174,12 +178,6 @@ test "any wire gets a right reply" (size: LabelSize, length: WireLength, pitch: 
   expect_replies(received.get("cutter") else "", [wire])
 }
 
-// The reply that has W101's markers at these centers.
-fn w101_at(centers: Str) -> Text {
-  lines = centers.words().map(center => "{center} W101 F8D19\n")
-  "OK {lines.size} 18.0\n" + lines.join("")
-}
-
 // Sends a request for W101 with each of these endings, on one connection that has to stay open.
 fn expect_w101_replies(cases: [(Str, Text)]) {
   steps = cases.map(((fields, _)) => test_peers.send(1, "MARK W101 {fields}\n"))
@@ -189,27 +187,27 @@ fn expect_w101_replies(cases: [(Str, Text)]) {
 
 test "markers give way to zones, and otherwise stay put" {
   expect_w101_replies([
-    ("1000 400", w101_at("34.0 344.7 655.4 966.0")),
-    ("1000 400 AVOID 43-300", w101_at("34.0 344.7 655.4 966.0")),
-    ("1000 400 AVOID 970-1000 345-360 0-40 330-350", w101_at("49.0 321.0 655.4 961.0")),
-    ("1000 400 AVOID 330-360", w101_at("34.0 321.0 655.4 966.0")),
-    ("1000 400 AVOID 35-55", w101_at("64.0 344.7 655.4 966.0")),
-    ("1000 400 AVOID 35-60", w101_at("26.0 344.7 655.4 966.0")),
-    ("600 300 AVOID 290-310", w101_at("34.0 281.0 566.0")),
-    ("900 400", w101_at("50.0 450.0 850.0")),
-    ("900 400 AVOID 400-500", w101_at("50.0 316.7 583.4 850.0")),
-    ("200 40 AVOID 80-102", w101_at("53.0 71.0 111.0 140.0")),
+    ("1000 400", markers_at("34.0 344.7 655.4 966.0")),
+    ("1000 400 AVOID 43-300", markers_at("34.0 344.7 655.4 966.0")),
+    ("1000 400 AVOID 970-1000 345-360 0-40 330-350", markers_at("49.0 321.0 655.4 961.0")),
+    ("1000 400 AVOID 330-360", markers_at("34.0 321.0 655.4 966.0")),
+    ("1000 400 AVOID 35-55", markers_at("64.0 344.7 655.4 966.0")),
+    ("1000 400 AVOID 35-60", markers_at("26.0 344.7 655.4 966.0")),
+    ("600 300 AVOID 290-310", markers_at("34.0 281.0 566.0")),
+    ("900 400", markers_at("50.0 450.0 850.0")),
+    ("900 400 AVOID 400-500", markers_at("50.0 316.7 583.4 850.0")),
+    ("200 40 AVOID 80-102", markers_at("53.0 71.0 111.0 140.0")),
   ])
 }
 
 test "a wire is refused as soon as its zones leave no room" {
   no_room: Text = "ERR no_room the marker is 18.0 mm wide\n"
   expect_w101_replies([
-    ("1000 400 AVOID 300-682", w101_at("34.0 291.0 691.0 966.0")),
+    ("1000 400 AVOID 300-682", markers_at("34.0 291.0 691.0 966.0")),
     ("1000 400 AVOID 300-683", no_room),
-    ("1000 400 AVOID 0-57", w101_at("66.0 344.7 655.4 966.0")),
+    ("1000 400 AVOID 0-57", markers_at("66.0 344.7 655.4 966.0")),
     ("1000 400 AVOID 0-58", no_room),
-    ("60 400 AVOID 0-21 39-60", w101_at("30.0")),
+    ("60 400 AVOID 0-21 39-60", markers_at("30.0")),
     ("60 400 AVOID 0-22", no_room),
     ("17 400 AVOID 0-5", "ERR wire_too_short the marker is 18.0 mm wide\n"),
   ])
@@ -256,10 +254,8 @@ test "machines that ask for long wires with zones at once get their own replies,
 
 test "a request that arrives a byte at a time gets the same reply" {
   steps = "MARK W101 35 400\r\n".char_list().map(c => test_peers.send(100, "{c}"))
-  expect run_machines([machine("slow", steps)]).get("slow") == "OK 1 18.0\n17.5 W101 F8D19\n"
+  expect run_machines([machine("slow", steps)]).get("slow") == short_reply
 }
-
-const no_newline_line = "ERR no_newline the last line has no newline\n"
 
 // Its pitch may have lost a digit, so markers could be in the wrong places.
 test "a request that's cut off before its newline gets an error, and no markers" {
@@ -329,14 +325,6 @@ test "a planner that writes a whole job before it reads gets every reply" {
   expect_replies(write_then_read(wires.map(wire => wire.request()).join("")), wires)
 }
 
-const short_request = "MARK W101 35 400\n"
-const short_reply = "OK 1 18.0\n17.5 W101 F8D19\n"
-const second_request = "MARK W102 35 400\n"
-const second_reply = "OK 1 18.0\n17.5 W102 HANEV\n"
-const unknown_command_line = "ERR unknown_command expected MARK LABEL LENGTH PITCH\n"
-const too_long_line = "ERR line_too_long a line is at most 1024 bytes\n"
-const bom = "\u{feff}"
-
 test "a blank line gets no reply, and the job goes on" {
   expect write_then_read("\nMARK W101 35 400\n\n \t\r\nMARK W102 35 400\r\n\r\n")
     == short_reply + second_reply
@@ -378,7 +366,7 @@ test "a job goes on after a wire of about 1,000 pitches with a zone" {
   (length, tenth) = each((100_001, 5), (100_000, 0))
   later_centers = List.filled_by(999, i => "{150 + 100 * i}.{tenth}").join(" ")
   expect write_then_read("MARK W101 {length} 100 AVOID 0-57\n\n{bom}{short_request}MARK")
-    == w101_at("66.0 {later_centers}") + short_reply + no_newline_line
+    == markers_at("66.0 {later_centers}") + short_reply + no_newline_line
 }
 
 test "a blank line or a byte order mark doesn't let HTTP in" {
@@ -436,8 +424,6 @@ test "wherever a job is cut off, no wire goes missing in silence" (
       == replies + if has_word { no_newline_line } else { "" }
   }
 }
-
-const busy_line = "ERR busy the server is full, so try again later\n"
 
 test "a full server tells a new machine that it's busy, and serves one once there's room" {
   ask = test_peers.send(0, short_request)
