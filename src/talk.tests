@@ -2,186 +2,49 @@
 // spec's words, so these tests cover the path from the socket to the proved layout and back.
 import fake_net
 import net
-import tasks
-import test_peers { Client, Step, with_peers }
+import test_peers { Step }
 import server/fakes { FakeSignal }
 import /test/samples {
-  bom, busy_line, markers_at, no_newline_line, sample_key, second_reply, second_request,
-  short_reply, short_request, too_long_line, unknown_command_line,
+  bom, busy_line, markers_at, no_newline_line, second_reply, second_request, short_reply,
+  short_request, too_long_line, unknown_command_line,
 }
-import ./listening { options }
+import ./talk_tests/clients {
+  Outcome, expect_cut_off, machine, no_shutdown, pausing_machine, room_for, run_machines,
+  stop_reading, write_then_read,
+}
+import ./talk_tests/model { MarkRequest, expect_replies, job_text, long_wire, tenths }
 
 with fake_net
-
-const port = 8090
-
-// Lengths are in millimeters.
-data Wire { label: Text, length: Int, pitch: Int }
-
-fn Wire.request(self) -> Text { "MARK {@label} {@length} {@pitch}\n" }
-
-fn shop_key() -> ShopKey {
-  ShopKey.from_hex(sample_key) else panic("the test's key isn't valid")
-}
-
-fn serve(settings: listener.Options) -> Bool {
-  key = shop_key()
-  listener.serve(
-    "127.0.0.1",
-    port,
-    settings,
-    _ => {},
-    connection => serve_machine(edit connection, key),
-    ending.send_goodbye,
-  )
-}
-
-// A client that connects, and then takes these steps.
-fn machine(name: Str, steps: [Step], connects_at_ms: Int = 10) -> Client {
-  Client { name, steps: [Step { after_ms: connects_at_ms, action: :dial(port) }] + steps }
-}
-
-// All that one machine received, and how the server ended its connection, if it did.
-data Outcome { text: Text = "", end: test_peers.EventKind? = none }
-
-// Runs the machines together for a time, against a listener with these settings. Also returns the
-// steps that they couldn't take.
-fn try_machines(
-  machines: [Client],
-  time: Duration,
-  settings: listener.Options,
-) -> (Map<Text, Outcome>, List<Step>) {
-  var outcomes = Map<Text, Outcome>()
-  run = with_peers(
-    time,
-    [],
-    machines,
-    (event, bytes) => {
-      edit outcome = outcomes.get_or_insert(event.peer, Outcome {})
-      outcome.text.add(bytes.utf8_lossy())
-      bytes.clear()
-      if event.kind is :ended | :reset and outcome.end is none { outcome.end = event.kind }
-
-      []
-    },
-    () => serve(settings),
-  )
-  (outcomes, run.unfinished_steps)
-}
-
-// The same, for machines that have to take all of their steps.
-fn observe(machines: [Client], time: Duration, settings: listener.Options) -> Map<Text, Outcome> {
-  (outcomes, unfinished_steps) = try_machines(machines, time, settings)
-  expect unfinished_steps.is_empty()
-  outcomes
-}
-
-// Runs the machines together for ten seconds, and returns all that each one received.
-fn run_machines(machines: [Client]) -> Map<Text, Text> {
-  Map.of_pairs(observe(machines, 10s, options).map((name, outcome) => (name, outcome.text)))
-}
-
-// Reads millimeters with one decimal place, such as "17.5", as tenths.
-fn tenths(text: Str) -> Int {
-  expect text.size >= 3 and text[text.size - 2] == '.'
-  text.replace(".", "").to_int() else panic("not a measurement: {text}")
-}
-
-// Expects that `received` is a right reply to each wire, in order, and nothing else.
-fn expect_replies(received: Str, wires: [Wire]) {
-  lines = received.lines()
-  var at = 0
-  for wire in wires { at += expect_reply(lines[at..], wire) }
-  expect at == lines.size and received.ends_with("\n")
-}
-
-// Expects that the lines begin with a right reply to the wire, and returns its number of lines.
-fn expect_reply(lines: [Str], wire: Wire) -> Int {
-  text = "{wire.label} {shop_key().code_for(wire.label)}"
-  width = 16 * text.size + 20
-  length = wire.length * 10
-  pitch = wire.pitch * 10
-  bare_beside_two = (length - 2 * width) / 2
-  far_edge_of_one = length / 2 + width / 2
-  gets_one = bare_beside_two < 250 and far_edge_of_one <= 750
-
-  ["OK", count_word, width_word] = lines[0].words().list() else {
-    if length < width {
-      expect lines[0].starts_with("ERR wire_too_short ")
-    } else if pitch < width {
-      expect lines[0].starts_with("ERR pitch_too_small ") and not gets_one
-    } else {
-      // Even as many markers as fit on the wire can't reach both end zones.
-      most = length / width
-      farthest_center = 750 - width / 2 + (most - 1) * pitch
-      expect lines[0].starts_with("ERR no_room ") and not gets_one and wire.label.size > 24
-      expect farthest_center - width / 2 < length - 750
-    }
-
-    return 1
-  }
-
-  count = count_word.to_int() else panic("not a count: {count_word}")
-  expect tenths(width_word) == width
-  centers = lines[1..count + 1].map(line => {
-    (center, printed) = line.cut(' ')
-    expect printed == text
-    tenths(center)
-  })
-
-  if gets_one { expect centers == [length / 2] } else { expect count >= 2 }
-  expect centers.all(center => width / 2 <= center <= length - width / 2)
-  expect centers[0] + width / 2 <= 750
-  expect centers[count - 1] - width / 2 >= length - 750
-  for i in 1..count { expect width <= centers[i] - centers[i - 1] <= pitch }
-  expect centers[0] == length - centers[count - 1]
-  wanted_bare = 250 - 16 * max(wire.label.size - 24, 0)
-  if count >= 2 { expect_even_spacing(centers, width, pitch, wanted_bare) }
-  count + 1
-}
-
-// Expects even steps, which leave this much bare unless they can't be any longer, or any shorter.
-fn expect_even_spacing(centers: [Int], width: Int, pitch: Int, wanted_bare: Int) {
-  steps = List.filled_by(centers.size - 1, i => centers[i + 1] - centers[i]).sorted()
-  (shortest, longest) = (steps[0], steps[steps.size - 1])
-  expect longest - shortest <= 1
-
-  bare = centers[0] - width / 2
-  if bare > wanted_bare { expect shortest == pitch }
-  if bare < wanted_bare { expect longest == width }
-}
 
 // The markers for these labels are 13.2, 18, 50, 51.6 and 62.8 mm wide. Every length up to 260 mm
 // takes in the shortest wire for one marker, for two, and for three.
 test "machines that send wires of edge-case lengths at once each get their own markers" {
-  pitch = each(13, 14, 17, 18, 49, 50, 51, 52, 62, 63, 75, 100, 1_000_000)
+  pitch_mm = each(13, 14, 17, 18, 49, 50, 51, 52, 62, 63, 75, 100, 1_000_000)
   jobs = ["A", "W101", "~".repeat(24), "~".repeat(25), "~".repeat(32)].map(label => {
-    (label, List.filled_by(260, i => Wire { label, length: i + 1, pitch }))
+    (label, List.filled_by(260, i => MarkRequest { label, length_mm: i + 1, pitch_mm }))
   })
 
-  received = run_machines(jobs.map(((label, wires)) => {
-    machine(label, wires.chunks(20).map(batch => {
-      test_peers.send(1, batch.map(wire => wire.request()).join(""))
-    }))
+  outcomes = run_machines(jobs.map(((label, wires)) => {
+    machine(label, wires.chunks(20).map(batch => test_peers.send(1, job_text(batch))))
   }))
 
-  for (label, wires) in jobs { expect_replies(received.get(label) else "", wires) }
+  for (label, wires) in jobs { expect_replies(outcomes[label].text, wires) }
 }
 
 type WireLength = Int where 1 <= it <= 20_000
 type WirePitch = Int where 1 <= it <= 2000
 type LabelSize = Int where 1 <= it <= 32
 
-test "any wire gets a right reply" (size: LabelSize, length: WireLength, pitch: WirePitch) {
-  wire = Wire { label: "W".repeat(size), length, pitch }
-  received = run_machines([machine("cutter", [test_peers.send(0, wire.request())])])
-  expect_replies(received.get("cutter") else "", [wire])
+test "any wire gets a right reply" (size: LabelSize, length_mm: WireLength, pitch_mm: WirePitch) {
+  wire = MarkRequest { label: "W".repeat(size), length_mm, pitch_mm }
+  outcomes = run_machines([machine("cutter", [test_peers.send(0, wire.line())])])
+  expect_replies(outcomes["cutter"].text, [wire])
 }
 
 // Sends a request for W101 with each of these endings, on one connection that has to stay open.
 fn expect_w101_replies(cases: [(Str, Text)]) {
   steps = cases.map(((fields, _)) => test_peers.send(1, "MARK W101 {fields}\n"))
-  expect observe([machine("planner", steps)], 10s, options).get("planner")
+  expect run_machines([machine("planner", steps)])["planner"]
     == Outcome { text: cases.map(((_, reply)) => copy reply).join("") }
 }
 
@@ -236,14 +99,14 @@ test "machines that ask for long wires with zones at once get their own replies,
   // Without the zone, the markers would be a full pitch apart, from 66.0 on.
   length = 30_132
   zone_ends = [1, 2, 3].map(n => 57 + 20 * (100 * n) + 1)
-  received = run_machines(zone_ends.map(to => {
+  outcomes = run_machines(zone_ends.map(to => {
     requests =
       "MARK W101 {length} 20 AVOID {to - 1}-{to}\nMARK W101 {length} 20 AVOID {to - 3}-{to}\n"
     machine("{to}", [test_peers.send(0, requests + short_request)])
   }))
 
   for to in zone_ends {
-    lines = (received.get("{to}") else "").lines()
+    lines = outcomes["{to}"].text.lines()
     expect lines[0] == "OK 1502 18.0" and lines.size == 1506
     centers = lines[1..1503].map(line => tenths(line.cut(' ').0))
     expect centers.all(center => center + 90 <= 10 * (to - 1) or center - 90 >= 10 * to)
@@ -254,7 +117,7 @@ test "machines that ask for long wires with zones at once get their own replies,
 
 test "a request that arrives a byte at a time gets the same reply" {
   steps = "MARK W101 35 400\r\n".char_list().map(c => test_peers.send(100, "{c}"))
-  expect run_machines([machine("slow", steps)]).get("slow") == short_reply
+  expect run_machines([machine("slow", steps)])["slow"].text == short_reply
 }
 
 // Its pitch may have lost a digit, so markers could be in the wrong places.
@@ -266,7 +129,7 @@ test "a request that's cut off before its newline gets an error, and no markers"
     "MARK W101 35 400\nGET / HTTP/1.1",
   )
   steps = [test_peers.send(0, job), Step { after_ms: each(0, 1000), action: :shutdown }]
-  expect observe([machine("cut", steps)], 10s, options).get("cut")
+  expect run_machines([machine("cut", steps)])["cut"]
     == Outcome { text: short_reply + no_newline_line, end: :ended }
 }
 
@@ -286,43 +149,23 @@ test "a last line with no newline is too long at the same size as any other" {
 }
 
 test "machines that stall or vanish during a long reply don't affect another" {
-  reel = Wire { label: "REEL", length: 200_000, pitch: 18 }
-  ask_for_reel = test_peers.send(0, reel.request())
-  stop_reading = Step { action: :limit_reads(0, 1000) }
-  wires = [reel, Wire { label: "W101", length: 1000, pitch: 400 }]
-  received = run_machines([
-    machine("stalled", [stop_reading, ask_for_reel]),
-    machine("vanished", [stop_reading, ask_for_reel, Step { after_ms: 50, action: :reset }]),
-    machine("healthy", wires.map(wire => test_peers.send(40, wire.request()))),
+  ask = test_peers.send(0, long_wire.line())
+  wires = [long_wire, MarkRequest { label: "W101", length_mm: 1000, pitch_mm: 400 }]
+  outcomes = run_machines([
+    machine("stalled", [stop_reading, ask]),
+    machine("vanished", [stop_reading, ask, Step { after_ms: 50, action: :reset }]),
+    machine("healthy", wires.map(wire => test_peers.send(40, wire.line()))),
   ])
 
-  expect received.get("stalled") == ""
-  expect_replies(received.get("healthy") else "", wires)
-}
-
-// The plainest kind of client, which reads nothing until it has written all of its job. Returns
-// what it then receives.
-fn write_then_read(job: [u8]) -> Text {
-  tasks.cancel_when(
-    () => {
-      _ = tasks.sleep(10ms)
-      planner = net.connect("127.0.0.1", port)
-      expect Net.write(planner, job) is :sent
-      Net.shutdown(planner)
-
-      var received = List<u8>()
-      while Net.read(planner, edit received, 64 << 10) is :ok(_) {}
-      received.utf8_lossy()
-    },
-    () => { _ = serve(options) },
-  )
+  expect outcomes["stalled"].text == ""
+  expect_replies(outcomes["healthy"].text, wires)
 }
 
 // The requests, and each kind of reply, are more than the network holds.
 test "a planner that writes a whole job before it reads gets every reply" {
-  (length, pitch) = each((300, 75), (9, 75), (300, 9))
-  wires = List.filled_by(10_000, i => Wire { label: "2W{i}A22N-WHT", length, pitch })
-  expect_replies(write_then_read(wires.map(wire => wire.request()).join("")), wires)
+  (length_mm, pitch_mm) = each((300, 75), (9, 75), (300, 9))
+  wires = List.filled_by(10_000, i => MarkRequest { label: "2W{i}A22N-WHT", length_mm, pitch_mm })
+  expect_replies(write_then_read(job_text(wires)), wires)
 }
 
 test "a blank line gets no reply, and the job goes on" {
@@ -427,7 +270,7 @@ test "wherever a job is cut off, no wire goes missing in silence" (
 
 test "a full server tells a new machine that it's busy, and serves one once there's room" {
   ask = test_peers.send(0, short_request)
-  outcomes = observe(
+  outcomes = run_machines(
     [
       machine("stays", [ask, test_peers.send(20_000, short_request)]),
       machine("leaves", [ask, Step { after_ms: 25_000, action: :close }]),
@@ -435,22 +278,19 @@ test "a full server tells a new machine that it's busy, and serves one once ther
       machine("let in", [ask], connects_at_ms: 26_000),
     ],
     30s,
-    listener.Options { ..options, max_connections: 2 },
+    room_for(2),
   )
 
-  expect outcomes.get("turned away")?.text == busy_line
-  expect outcomes.get("turned away")?.end == :ended
-  expect outcomes.get("stays") == Outcome { text: short_reply.repeat(2) }
-  expect outcomes.get("leaves")?.text == short_reply
-  expect outcomes.get("let in") == Outcome { text: short_reply }
+  expect outcomes["turned away"].text == busy_line
+  expect outcomes["turned away"].end == :ended
+  expect outcomes["stays"] == Outcome { text: short_reply.repeat(2) }
+  expect outcomes["leaves"].text == short_reply
+  expect outcomes["let in"] == Outcome { text: short_reply }
 }
-
-// Without this, a test's server gets SIGTERM after 100 s.
-const no_shutdown = FakeSignal { at_ms: 24h.ms() }
 
 test "on a full server, a machine that pauses keeps its place" with Signal = no_shutdown {
   cut_at = each(0, 9)
-  outcomes = observe(
+  outcomes = run_machines(
     [
       machine("paused", [
         test_peers.send(0, short_request + short_request[..cut_at]),
@@ -459,82 +299,72 @@ test "on a full server, a machine that pauses keeps its place" with Signal = no_
       machine("turned away", [test_peers.send(0, short_request)], connects_at_ms: 58m.ms()),
     ],
     1h,
-    listener.Options { ..options, max_connections: 1 },
+    room_for(1),
   )
 
-  expect outcomes.get("paused") == Outcome { text: short_reply.repeat(2) }
-  expect outcomes.get("turned away")?.text == busy_line
+  expect outcomes["paused"] == Outcome { text: short_reply.repeat(2) }
+  expect outcomes["turned away"].text == busy_line
 }
 
 test "on a full server, a connection that has never asked for anything gives way" {
-  outcomes = observe(
+  outcomes = run_machines(
     [
       machine("silent", []),
       machine("cutter", [test_peers.send(0, short_request)], connects_at_ms: 6000),
     ],
     10s,
-    listener.Options { ..options, max_connections: 1 },
+    room_for(1),
   )
 
-  expect outcomes.get("cutter") == Outcome { text: short_reply }
-  expect outcomes.get("silent")?.text == busy_line
-  expect outcomes.get("silent")?.end == :ended
+  expect outcomes["cutter"] == Outcome { text: short_reply }
+  expect outcomes["silent"].text == busy_line
+  expect outcomes["silent"].end == :ended
 }
 
 test "on a full server, a connection that has sent only a blank line keeps its place" {
-  outcomes = observe(
+  outcomes = run_machines(
     [
       machine("first", [test_peers.send(0, "\n"), test_peers.send(15_000, short_request)]),
       machine("second", [], connects_at_ms: 10_010),
     ],
     20s,
-    listener.Options { ..options, max_connections: 1 },
+    room_for(1),
   )
 
-  expect outcomes.get("second") == Outcome { text: busy_line, end: :ended }
-  expect outcomes.get("first") == Outcome { text: short_reply }
+  expect outcomes["second"] == Outcome { text: busy_line, end: :ended }
+  expect outcomes["first"] == Outcome { text: short_reply }
 }
-
-// Its reply is about 190 KB, which is more than the network holds for a machine that doesn't read.
-const long_wire = Wire { label: "REEL", length: 200_000, pitch: 18 }
 
 // The first reply has to wait at once, so all the other requests pile up behind it.
 test "a planner may write 8 MiB of requests before it reads" {
-  wires = [long_wire] + List.filled_by(8191, i => Wire { label: "W{i}", length: 35, pitch: 400 })
-  job = wires.map(wire => wire.request().pad_start(1024)).join("")
+  wires = [long_wire]
+    + List.filled_by(8191, i => MarkRequest { label: "W{i}", length_mm: 35, pitch_mm: 400 })
+  job = wires.map(wire => wire.line().pad_start(1024)).join("")
   expect job.size == 8 << 20
   expect_replies(write_then_read(job), wires)
 }
 
-// A machine that asks for the long wire, and reads nothing until a pause is over.
-fn pausing_machine(name: Str, pause_ms: Int) -> Client {
-  machine(name, [
-    Step { action: :limit_reads(0, 1000) },
-    test_peers.send(0, long_wire.request()),
-    Step { after_ms: pause_ms, action: :limit_reads(1 << 20, 1) },
-  ])
-}
-
-// Expects that the connection was reset, and that any text before that was the start of the reply.
-fn expect_cut_off(outcome: Outcome, whole_reply: Str) {
-  expect outcome.end == :reset
-  expect whole_reply.starts_with(outcome.text) and outcome.text.size < whole_reply.size
-}
-
 test "a machine that reads none of a reply for an hour is cut off, and no sooner"
     with Signal = no_shutdown {
-  machines = [pausing_machine("paused", 1h.ms() - 1000), pausing_machine("stuck", 1h.ms() + 2000)]
-  outcomes = observe(machines, 61m, options)
+  machines = [
+    pausing_machine("paused", long_wire.line(), 1h - 1s),
+    pausing_machine("stuck", long_wire.line(), 1h + 2s),
+  ]
+  outcomes = run_machines(machines, 61m)
 
-  paused = outcomes.get("paused") else Outcome {}
+  paused = outcomes["paused"]
   expect_replies(paused.text, [long_wire])
   expect paused.end is none
-  expect_cut_off(outcomes.get("stuck") else Outcome {}, paused.text)
+  expect_cut_off(outcomes["stuck"], paused.text)
 }
 
 // Its replies are about 540 KB in all.
-fn harness_job() -> List<Wire> {
-  List.filled_by(500, i => Wire { label: "2W{100 + i}A22N-WHT", length: 3000, pitch: 75 })
+fn harness_job() -> List<MarkRequest> {
+  List.filled_by(500, i => MarkRequest {
+    label: "2W{100 + i}A22N-WHT",
+    length_mm: 3000,
+    pitch_mm: 75,
+  })
 }
 
 test "a machine that pauses for 59 minutes, or reads as it cuts, gets every reply"
@@ -542,42 +372,38 @@ test "a machine that pauses for 59 minutes, or reads as it cuts, gets every repl
   wires = harness_job()
   pause = each(0s, 59m)
   steps = [
-    Step { action: :limit_reads(0, 1000) },
-    test_peers.send(0, wires.map(wire => wire.request()).join("")),
+    stop_reading,
+    test_peers.send(0, job_text(wires)),
     Step { after_ms: pause.ms(), action: :limit_reads(each(1000, 1 << 20), 1000) },
   ]
 
-  cutter = observe([machine("cutter", steps)], pause + 10m, options).get("cutter") else Outcome {}
+  cutter = run_machines([machine("cutter", steps)], pause + 10m)["cutter"]
   expect_replies(cutter.text, wires)
   expect cutter.end is none
 }
 
 test "a shutdown lets a reply finish if its machine reads it soon, and otherwise cuts it off"
     with Signal = FakeSignal { at_ms: 1000 } {
-  outcomes =
-    observe([pausing_machine("paused", 4000), pausing_machine("stuck", 5000)], 10s, options)
+  outcomes = run_machines([
+    pausing_machine("paused", long_wire.line(), 4s),
+    pausing_machine("stuck", long_wire.line(), 5s),
+  ])
 
-  paused = outcomes.get("paused") else Outcome {}
+  paused = outcomes["paused"]
   expect_replies(paused.text, [long_wire])
   expect paused.end == :ended
-  expect_cut_off(outcomes.get("stuck") else Outcome {}, paused.text)
+  expect_cut_off(outcomes["stuck"], paused.text)
 }
 
 // The lengths put the stall at different places.
 test "a shutdown answers the requests that have arrived, but not half of one"
     with Signal = FakeSignal { at_ms: 1000 } {
   wires = [
-    Wire { ..long_wire, length: each(1000, 70_000, 100_000, 140_000, 200_000) },
-    Wire { label: "W101", length: 35, pitch: 400 },
+    MarkRequest { ..long_wire, length_mm: each(1000, 70_000, 100_000, 140_000, 200_000) },
+    MarkRequest { label: "W101", length_mm: 35, pitch_mm: 400 },
   ]
-  requests = wires.map(wire => wire.request()).join("") + each("", "MARK W101 900 40")
-  steps = [
-    Step { action: :limit_reads(0, 1000) },
-    test_peers.send(0, requests),
-    Step { after_ms: 2000, action: :limit_reads(1 << 20, 1) },
-  ]
-
-  cutter = observe([machine("cutter", steps)], 10s, options).get("cutter") else Outcome {}
+  requests = job_text(wires) + each("", "MARK W101 900 40")
+  cutter = run_machines([pausing_machine("cutter", requests, 2s)])["cutter"]
   expect_replies(cutter.text, wires)
   expect cutter.end == :ended
 }
@@ -585,17 +411,20 @@ test "a shutdown answers the requests that have arrived, but not half of one"
 // A machine may be cut off anywhere, but mustn't get a wrong byte, such as a goodbye in mid-reply.
 test "whatever fails, each machine gets only the start of its own replies" {
   jobs = ["W1", "W2", "W3"].map(label => {
-    [Wire { label, length: 20_000, pitch: 15 }, Wire { label, length: 9, pitch: 400 }]
+    [
+      MarkRequest { label, length_mm: 20_000, pitch_mm: 15 },
+      MarkRequest { label, length_mm: 9, pitch_mm: 400 },
+    ]
   })
 
   machines = jobs.map(wires => {
-    machine(wires[0].label, [test_peers.send(0, wires.map(wire => wire.request()).join(""))])
+    machine(wires[0].label, [test_peers.send(0, job_text(wires))])
   })
 
   whole = run_machines(machines)
-  (under_faults, _) = simulate(() => try_machines(machines, 10s, options))
+  under_faults = simulate(() => run_machines(machines, has_faults: true))
   for wires in jobs {
-    replies = whole.get(wires[0].label) else ""
+    replies = whole[wires[0].label].text
     expect_replies(replies, wires)
     expect replies.starts_with(under_faults.get(wires[0].label)?.text else "")
   }
@@ -649,19 +478,19 @@ LateDelivery is Net {
 // place until `time`. Returns what it received.
 fn expect_place_held(steps: [Step], time: Duration) -> Outcome {
   ask = test_peers.send(0, short_request)
-  outcomes = observe(
+  outcomes = run_machines(
     [
       machine("cutter", [ask] + steps),
       machine("turned away", [ask], connects_at_ms: time.ms() - 10_000),
       machine("let in", [ask], connects_at_ms: time.ms() + 10_000),
     ],
     time + 20s,
-    listener.Options { ..options, max_connections: 1 },
+    room_for(1),
   )
 
-  expect outcomes.get("turned away")?.text == busy_line
-  expect outcomes.get("let in")?.text == short_reply
-  outcomes.get("cutter") else Outcome {}
+  expect outcomes["turned away"].text == busy_line
+  expect outcomes["let in"].text == short_reply
+  outcomes["cutter"]
 }
 
 // The ways in which a job can end its connection, each with the error that it gets.
@@ -685,9 +514,8 @@ test "a finished connection is kept until the machine has its last replies, thro
 // Otherwise one that reads to the end would wait until the server saw that it had everything.
 test "a machine is told at once that its connection is finished" with Net = LateDelivery([24h]) {
   (last_steps, error) = each_ending()
-  outcomes =
-    observe([machine("cutter", [test_peers.send(0, short_request)] + last_steps)], 1s, options)
-  expect outcomes.get("cutter") == Outcome { text: short_reply + error, end: :ended }
+  outcomes = run_machines([machine("cutter", [test_peers.send(0, short_request)] + last_steps)], 1s)
+  expect outcomes["cutter"] == Outcome { text: short_reply + error, end: :ended }
 }
 
 test "a finished connection is given up when the machine has received nothing for an hour"
@@ -716,18 +544,17 @@ test "a shutdown doesn't wait long for a finished connection's last replies"
     with Signal = FakeSignal { at_ms: 30m.ms() }, Net = LateDelivery([24h]) {
   (last_steps, error) = each_ending()
   start = Clock.monotonic()
-  outcomes =
-    observe([machine("cutter", [test_peers.send(0, short_request)] + last_steps)], 1h, options)
+  outcomes = run_machines([machine("cutter", [test_peers.send(0, short_request)] + last_steps)], 1h)
 
-  expect outcomes.get("cutter") == Outcome { text: short_reply + error, end: :ended }
+  expect outcomes["cutter"] == Outcome { text: short_reply + error, end: :ended }
   expect 30m <= Clock.monotonic() - start <= 30m + 4s
 }
 
 test "a shutdown doesn't reset a machine that fell silent in the middle of a line"
     with Signal = FakeSignal { at_ms: 90m.ms() }, Net = LateDelivery([24h]) {
   start = Clock.monotonic()
-  outcomes = observe([machine("cutter", [test_peers.send(0, short_request + "MARK")])], 2h, options)
+  outcomes = run_machines([machine("cutter", [test_peers.send(0, short_request + "MARK")])], 2h)
 
-  expect outcomes.get("cutter") == Outcome { text: short_reply, end: :ended }
+  expect outcomes["cutter"] == Outcome { text: short_reply, end: :ended }
   expect 90m <= Clock.monotonic() - start <= 90m + 4s
 }
