@@ -1,5 +1,8 @@
-// Scripted cutting machines talk to the real listener. Their replies are judged as text, by the
-// spec's words, so these tests cover the path from the socket to the proved layout and back.
+// A connection that has ended while its last replies are still on their way.
+//
+// The simulated network never says that it holds any output, and delivers it even after a close. So
+// LateDelivery says that it does, and the tests look at how long the connection keeps its place.
+// slow/pause.stet tries real sockets.
 import fake_net
 import net
 import test_peers { Step }
@@ -7,15 +10,11 @@ import server/fakes { FakeSignal }
 import /test/samples {
   busy_line, no_newline_line, short_reply, short_request, too_long_line, unknown_command_line,
 }
-import ./talk_tests/clients {
-  Outcome, machine, no_shutdown, room_for, run_machines, write_then_read,
-}
+import ./clients { Outcome, machine, no_shutdown, room_for, run_machines, write_then_read }
 
 with fake_net
 
-// The simulated network never says that it holds any output, and delivers it even after a close. So
-// this says that the machine receives its last bytes at these times, and the tests look at how long
-// the connection keeps its place. slow/pause.stet tries real sockets.
+// Says that the machine receives its last bytes at these times.
 type LateDelivery { times: List<Duration>, resets_at: Duration, start: MonotonicTime }
 
 fn LateDelivery.new(times: [Duration], resets_at: Duration = forever) -> LateDelivery {
