@@ -4,7 +4,8 @@
 //     stet build && PROGRAM=tmp/main PORT=9100 stet run slow/memory.stet
 import net
 import tasks
-import ../test/machines { largest_reel, reel, try_200_machines, try_a_planner, with_server }
+import ../test/built_server
+import ../test/machines { largest_reel, reel, try_200_machines, try_a_planner }
 
 // The planner begins once the machines' replies are waiting.
 fn try_200_machines_and_a_planner(port: net.Port) {
@@ -19,10 +20,10 @@ fn try_200_machines_and_a_planner(port: net.Port) {
 }
 
 fn main() {
-  with_server("256M", port => {
-    if try_200_machines(port, reel.repeat(4), 10s) < 200 { panic("256 MB wasn't enough") }
-    try_200_machines_and_a_planner(port)
-  })
+  server = built_server.start(memory: "256M")
+  if try_200_machines(server.port, reel.repeat(4), 10s) < 200 { panic("256 MB wasn't enough") }
+  try_200_machines_and_a_planner(server.port)
+  server.stop()
 
   Console.print("every machine got all of its replies")
 }

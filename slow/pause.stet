@@ -2,10 +2,9 @@
 // delivering after a close, which no simulated test can show.
 //
 //     stet build && PROGRAM=tmp/main PORT=9100 stet run slow/pause.stet
-import exec
 import net
-import settings
 import tasks
+import ../test/built_server
 
 const request = "MARK W101 1000 400\n"
 const reply = "OK 4 18.0\n34.0 W101 F8D19\n344.7 W101 F8D19\n655.4 W101 F8D19\n966.0 W101 F8D19\n"
@@ -34,19 +33,14 @@ fn try_a_pause(port: net.Port, wire_count: Int, ending: Str, error: Str) {
 }
 
 fn main() {
-  program = Env.get("PROGRAM") else panic("PROGRAM isn't set")
-  port = settings.port("PORT") else panic("PORT isn't set")
-  command = exec.any_program(program, ["--listen", "127.0.0.1:{port}"])
-  key = exec.EnvVar { name: "SHOP_KEY", value: "000102030405060708090a0b0c0d0e0f" }
-  setup = exec.Start { settings: [key], output: :pipe, error: :inherit }
-  :started(server) = exec.start(command, setup) else panic("the server didn't start")
-  if Exec.stream(server, :output)?.next() is none { panic("the server didn't start") }
+  server = built_server.start()
+  port = server.port
 
   // The replies wait in the machine's system, in the server's system too, and in the server itself.
   _ = tasks.map([100, 3000, 100_000], wire_count => {
     _ = tasks.map(endings, ((ending, error)) => try_a_pause(port, wire_count, ending, error))
   })
 
-  if exec.stop(server, :term, 10s) is not :exited(0) { panic("the server didn't stop cleanly") }
+  server.stop()
   Console.print("every machine got all of its replies")
 }

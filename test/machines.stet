@@ -1,8 +1,5 @@
-// Starts the built server with a memory limit, and runs machines against it, for the scripts that
-// try its memory. They have the program's path in PROGRAM, and a free port in PORT.
-import exec
+// Runs machines against the built server, for the scripts that try its memory.
 import net
-import settings
 import tasks
 
 const busy_line = "ERR busy the server is full, so try again later\n"
@@ -18,20 +15,6 @@ const short_reply = "OK 1 18.0\n17.5 W101 F8D19\n"
 // Up to that many bytes of short wires, which pile up in the server behind the largest reply.
 pub fn job_of_size(size: Int) -> Text {
   largest_reel + short_request.repeat(size / short_request.size)
-}
-
-pub fn with_server<E>(memory: Setting, work: fn(net.Port) fails E) {
-  program = Env.get("PROGRAM") else panic("PROGRAM isn't set")
-  port = settings.port("PORT") else panic("PORT isn't set")
-  command = exec.any_program(program, ["--listen", "127.0.0.1:{port}"])
-  key = exec.EnvVar { name: "SHOP_KEY", value: "000102030405060708090a0b0c0d0e0f" }
-  limit = exec.EnvVar { name: "STET_MEMORY", value: memory }
-  setup = exec.Start { settings: [key, limit], output: :pipe, error: :inherit }
-  :started(server) = exec.start(command, setup) else panic("the server didn't start")
-  if Exec.stream(server, :output)?.next() is none { panic("the server didn't start") }
-
-  work(port)
-  _ = exec.stop(server, :term, 10s)
 }
 
 // Writes a job, pauses, and then reads to the end.

@@ -1,7 +1,8 @@
 // Tries the built server with more machines than its memory has room for, and with a planner. A
 // simulated server has no memory limit, so only this can show that no machine is reset in mid-job.
 import net
-import ./machines { job_of_size, largest_reel, reel, try_200_machines, try_a_planner, with_server }
+import ./built_server
+import ./machines { job_of_size, largest_reel, reel, try_200_machines, try_a_planner }
 
 // However many are let in, they all fit when each holds the most that it can at the same time.
 fn try_a_full_server(port: net.Port) {
@@ -11,10 +12,13 @@ fn try_a_full_server(port: net.Port) {
 }
 
 fn main() {
-  with_server("16M", port => try_a_full_server(port))
-  with_server("64M", port => {
-    try_a_full_server(port)
-    if try_200_machines(port, reel.repeat(4), 10s) == 0 { panic("no machine was served") }
-    try_a_planner(port)
-  })
+  smallest = built_server.start(memory: "16M")
+  try_a_full_server(smallest.port)
+  smallest.stop()
+
+  server = built_server.start(memory: "64M")
+  try_a_full_server(server.port)
+  if try_200_machines(server.port, reel.repeat(4), 10s) == 0 { panic("no machine was served") }
+  try_a_planner(server.port)
+  server.stop()
 }

@@ -1,14 +1,10 @@
 // Tries the built server on real sockets: the largest reply, the longest label, the largest job
 // that's written before any reading, many machines at once, the longest wire with zones, machines
 // that have gone, and a shutdown in the middle of a reply.
-//
-// It runs in an empty folder, with the program's path in PROGRAM and a free port in PORT.
 import conns { Conns }
-import exec
 import net
-import settings
 import tasks
-import unix
+import ./built_server
 
 // Sends each text on a connection of its own, all at once, and returns what each one receives.
 fn exchange(port: net.Port, requests: [Text]) -> List<Text> {
@@ -229,13 +225,8 @@ fn pause_after_a_job(port: net.Port) -> net.Conn {
 }
 
 fn main() {
-  program = Env.get("PROGRAM") else panic("PROGRAM isn't set")
-  port = settings.port("PORT") else panic("PORT isn't set")
-  command = exec.any_program(program, ["--listen", "127.0.0.1:{port}"])
-  key = exec.EnvVar { name: "SHOP_KEY", value: "000102030405060708090a0b0c0d0e0f" }
-  setup = exec.Start { settings: [key], output: :pipe, error: :inherit }
-  :started(server) = exec.start(command, setup) else panic("the server didn't start")
-  if Exec.stream(server, :output)?.next() is none { panic("the server didn't start") }
+  server = built_server.start()
+  port = server.port
 
   // This comes first, since after other searches the runtime may let a short one jump the line.
   try_a_long_wire_after_machines_have_gone(port)
@@ -251,10 +242,5 @@ fn main() {
   // These connections stay open until main ends, so the server has to give up on them.
   _paused = pause_after_a_job(port)
   _stalled = stall_in_a_reply(port)
-
-  // On Windows, :term is a kill.
-  stopped = exec.stop(server, :term, 10s)
-  if stopped is not :exited(0) and Process.system() is not :windows {
-    panic("the server didn't stop cleanly")
-  }
+  server.stop()
 }
