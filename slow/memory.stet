@@ -5,12 +5,13 @@
 import net
 import tasks
 import ../test/built_server
-import ../test/machines { largest_reel, reel, try_200_machines, try_a_planner }
+import ../test/machines { try_200_machines, try_a_planner }
+import ../test/samples { longest_search_request, most_memory_request }
 
 // The planner begins once the machines' replies are waiting.
 fn try_200_machines_and_a_planner(port: net.Port) {
   (served, _) = tasks.all(
-    () => try_200_machines(port, largest_reel, 8s),
+    () => try_200_machines(port, most_memory_request, 8s),
     () => {
       _ = tasks.sleep(5s)
       try_a_planner(port)
@@ -21,7 +22,8 @@ fn try_200_machines_and_a_planner(port: net.Port) {
 
 fn main() {
   server = built_server.start(memory: "256M")
-  if try_200_machines(server.port, reel.repeat(4), 10s) < 200 { panic("256 MB wasn't enough") }
+  long_searches = longest_search_request.repeat(4)
+  if try_200_machines(server.port, long_searches, 10s) < 200 { panic("256 MB wasn't enough") }
   try_200_machines_and_a_planner(server.port)
   server.stop()
 

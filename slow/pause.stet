@@ -5,40 +5,40 @@
 import net
 import tasks
 import ../test/built_server
+import ../test/client
+import ../test/samples {
+  meter_reply, meter_request, no_newline_line, too_long_line, unknown_command_line,
+}
 
-const request = "MARK W101 1000 400\n"
-const reply = "OK 4 18.0\n34.0 W101 F8D19\n344.7 W101 F8D19\n655.4 W101 F8D19\n966.0 W101 F8D19\n"
+const overlong_line = "x".repeat(2000)
 
-// What follows a job's requests, and the error that it gets. A machine closes its sending side
-// unless that error closes the connection anyway.
-const endings: List<(Text, Text)> = [
-  ("", ""),
-  ("MARK", "ERR no_newline the last line has no newline\n"),
-  ("HELLO\n", "ERR unknown_command expected MARK LABEL LENGTH PITCH\n"),
-  ("x".repeat(2000), "ERR line_too_long a line is at most 1024 bytes\n"),
-]
+// How a job ends. A machine closes its sending side unless the error closes the connection anyway.
+table Ending      | last_bytes: Str | stops_sending: Bool | error: Str {
+  whole_job       | ""              | true                | ""
+  cut_off         | "MARK"          | true                | no_newline_line
+  unknown_command | "HELLO\n"       | false               | unknown_command_line
+  too_long        | overlong_line   | false               | too_long_line
+}
 
-fn try_a_pause(port: net.Port, wire_count: Int, ending: Str, error: Str) {
-  cutter = net.connect("127.0.0.1", port)
-  if Net.write(cutter, request.repeat(wire_count) + ending) is not :sent { panic("couldn't ask") }
-  if ending is "" | "MARK" { Net.shutdown(cutter) }
+fn try_a_pause(port: net.Port, wire_count: Int, ending: Ending) {
+  cutter = client.connect(port)
+  client.write(cutter, meter_request.repeat(wire_count) + ending.last_bytes)
+  if ending.stops_sending { Net.shutdown(cutter) }
 
   if tasks.sleep(8m) is not :woke { panic("the pause was cut short") }
 
-  var received = List<u8>()
-  while Net.read(cutter, edit received, 1 << 20) is :ok(_) {}
-  if received.utf8_lossy() != reply.repeat(wire_count) + error {
+  received = client.read_to_end(cutter)
+  if received != meter_reply.repeat(wire_count) + ending.error {
     panic("a job of {wire_count} wires got only {received.size} bytes, or wrong ones")
   }
 }
 
 fn main() {
   server = built_server.start()
-  port = server.port
 
   // The replies wait in the machine's system, in the server's system too, and in the server itself.
   _ = tasks.map([100, 3000, 100_000], wire_count => {
-    _ = tasks.map(endings, ((ending, error)) => try_a_pause(port, wire_count, ending, error))
+    _ = tasks.map(Ending.all, ending => try_a_pause(server.port, wire_count, ending))
   })
 
   server.stop()

@@ -1,34 +1,24 @@
 // Runs machines against the built server, for the scripts that try its memory.
 import net
 import tasks
+import ./client
+import ./samples { busy_line, most_memory_request, short_reply, short_request }
 
-const busy_line = "ERR busy the server is full, so try again later\n"
-const zones = List.filled_by(16, i => "{1000 * (i + 1)}-{1000 * (i + 1) + 1}").join(" ")
-pub const reel = "MARK A 1000000 15 AVOID {zones}\n"
-
-// This has the most markers of any wire whose markers move, so the server holds the most for it.
-pub const largest_reel = "MARK A 1000000 14 AVOID 0-61\n"
-
-const short_request = "MARK W101 35 400".pad_end(127) + "\n"
-const short_reply = "OK 1 18.0\n17.5 W101 F8D19\n"
+const padded_request = short_request.trim_end().pad_end(127) + "\n"
 
 // Up to that many bytes of short wires, which pile up in the server behind the largest reply.
 pub fn job_of_size(size: Int) -> Text {
-  largest_reel + short_request.repeat(size / short_request.size)
+  most_memory_request + padded_request.repeat(size / padded_request.size)
 }
 
 // Writes a job, pauses, and then reads to the end.
 fn run_job(port: net.Port, job: Str, pause: Duration, on_piece: fn([u8])) {
-  machine = net.connect("127.0.0.1", port)
+  machine = client.connect(port)
   _ = Net.write(machine, job)  // A busy server may not take it all. The replies show which it was.
   Net.shutdown(machine)
   if tasks.sleep(pause) is not :woke { panic("a pause was cut short") }
 
-  var piece = List<u8>()
-  while Net.read(machine, edit piece, 1 << 20) is :ok(_) {
-    on_piece(piece)
-    piece.clear()
-  }
+  client.read_pieces(machine, on_piece)
 }
 
 // What a job gets while the server has nothing else to do.
@@ -63,8 +53,8 @@ pub fn try_200_machines(port: net.Port, job: Str, pause: Duration) -> Int {
 
 // Writes 8 MiB of requests, and only then reads their replies.
 pub fn try_a_planner(port: net.Port) {
-  job = job_of_size((8 << 20) - largest_reel.size)
-  short_replies = short_reply.repeat(job.count(short_request))
-  replies = concat([replies_alone(port, largest_reel), short_replies])
+  job = job_of_size((8 << 20) - most_memory_request.size)
+  short_replies = short_reply.repeat(job.count(padded_request))
+  replies = concat([replies_alone(port, most_memory_request), short_replies])
   if not is_served(port, job, 0s, replies) { panic("a planner was turned away") }
 }

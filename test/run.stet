@@ -5,6 +5,11 @@ import conns { Conns }
 import net
 import tasks
 import ./built_server
+import ./client
+import ./samples {
+  longest_search_request, markers_at, meter_reply, meter_request, most_markers_request, short_reply,
+  short_request, zone_starts,
+}
 
 // Sends each text on a connection of its own, all at once, and returns what each one receives.
 fn exchange(port: net.Port, requests: [Text]) -> List<Text> {
@@ -16,7 +21,7 @@ fn exchange(port: net.Port, requests: [Text]) -> List<Text> {
   })
 
   for id, request in requests {
-    if not machines.add(id, net.connect("127.0.0.1", port)) { panic("couldn't add a machine") }
+    if not machines.add(id, client.connect(port)) { panic("couldn't add a machine") }
     if machines.send(id, request) is not :queued { panic("couldn't send a request") }
     machines.shutdown(id)
   }
@@ -36,16 +41,15 @@ fn exchange(port: net.Port, requests: [Text]) -> List<Text> {
   replies.map(reply => reply.utf8_lossy())
 }
 
-// The longest wire, with the narrowest marker at its smallest pitch, has the most markers.
 fn try_the_largest_reply(port: net.Port) {
   var expected = "OK 71420 13.2\n"
   for i in 0..71_420 { expected.add("{67 + 14 * i}.0 A VF435\n") }
 
-  replies = exchange(port, List.filled_by(20, _ => "MARK A 1000000 14\n"))
+  replies = exchange(port, List.filled_by(20, _ => most_markers_request))
   if replies.any(reply => reply != expected) { panic("a wrong reply for the longest wire") }
 }
 
-// The same wire, with the widest marker at its smallest pitch. The zone is within the bare end.
+// The longest wire, with the widest marker at its smallest pitch. The zone is in the bare end.
 fn try_the_longest_label(port: net.Port) {
   label = "ABCDEFGHIJKLMNOPQRSTUVWXYZ012345"
   var expected = "OK 15873 62.8\n"
@@ -60,41 +64,24 @@ fn try_the_longest_label(port: net.Port) {
 
 // Writes 8 MiB of requests, and only then reads their replies.
 fn try_the_largest_backlog(port: net.Port) {
-  request = "MARK W101 1000 400\n"
-  reply = "OK 4 18.0\n34.0 W101 F8D19\n344.7 W101 F8D19\n655.4 W101 F8D19\n966.0 W101 F8D19\n"
-  count = (8 << 20) / request.size
-
-  planner = net.connect("127.0.0.1", port)
-  if Net.write(planner, request.repeat(count)) is not :sent { panic("couldn't write the job") }
-  Net.shutdown(planner)
-
-  var received = List<u8>()
-  while Net.read(planner, edit received, 1 << 20) is :ok(_) {}
-  if received.utf8_lossy() != reply.repeat(count) { panic("a wrong reply to the largest job") }
+  count = (8 << 20) / meter_request.size
+  received = client.read_to_end(client.send_job(port, meter_request.repeat(count)))
+  if received != meter_reply.repeat(count) { panic("a wrong reply to the largest job") }
 }
 
 // Each machine has a length of its own, so a reply that went to another would be noticed.
 fn try_many_machines(port: net.Port) {
   replies = exchange(port, List.filled_by(200, id => "MARK W101 {200 + id} 400\n".repeat(500)))
   for id, reply in replies {
-    if reply != "OK 2 18.0\n34.0 W101 F8D19\n{166 + id}.0 W101 F8D19\n".repeat(500) {
+    if reply != markers_at("34.0 {166 + id}.0").repeat(500) {
       panic("a wrong reply for machine {id}")
     }
   }
 }
 
-// The search takes longest with the most markers, and with all its zones near the start. These
-// zones are 1 mm long, which is the most that the pitch can cross.
-const zone_starts = List.filled_by(16, i => 1000 * (i + 1))
-
-fn longest_request_with_zones() -> Text {
-  zones = zone_starts.map(from => "{from}-{from + 1}").join(" ")
-  "MARK A 1000000 15 AVOID {zones}\n"
-}
-
 fn try_the_longest_wire_with_zones(port: net.Port) {
   start = Clock.monotonic()
-  replies = exchange(port, [longest_request_with_zones()])
+  replies = exchange(port, [longest_search_request])
   if Clock.monotonic() - start > 2s { panic("the longest wire with zones took over 2 s") }
 
   lines = replies[0].lines()
@@ -120,21 +107,17 @@ fn try_the_longest_wire_with_zones(port: net.Port) {
 // The short wire is held up if its wait is noticeable, and is much of the time that the searches
 // take.
 fn try_a_short_wire_among_long_searches(port: net.Port) {
-  planners = List.filled_by(30, _ => net.connect("127.0.0.1", port))
+  planners = List.filled_by(30, _ => client.connect(port))
   start = Clock.monotonic()
-  for planner in planners {
-    if Net.write(planner, longest_request_with_zones()) is not :sent { panic("couldn't ask") }
-  }
+  for planner in planners { client.write(planner, longest_search_request) }
 
-  if exchange(port, ["MARK W101 100 400 AVOID 0-30\n"])[0]
-      != "OK 2 18.0\n39.0 W101 F8D19\n66.0 W101 F8D19\n" {
+  if exchange(port, ["MARK W101 100 400 AVOID 0-30\n"])[0] != markers_at("39.0 66.0") {
     panic("a wrong reply for the short wire")
   }
 
   short_wait = Clock.monotonic() - start
   for planner in planners {
-    var header = List<u8>()
-    if Net.read(planner, edit header, 16) is not :ok(_) { panic("a reply didn't begin") }
+    if client.read_start(planner, 16).is_empty() { panic("a reply didn't begin") }
   }
 
   if short_wait > max(250ms, (Clock.monotonic() - start) / 3) {
@@ -142,37 +125,30 @@ fn try_a_short_wire_among_long_searches(port: net.Port) {
   }
 }
 
-// Returns the start of the reply, which is `size` bytes unless the connection ends first.
-fn ask(machine: net.Conn, request: Str, size: Int) -> Text {
-  if Net.write(machine, request) is not :sent { panic("couldn't ask") }
-
-  var reply = List<u8>()
-  while reply.size < size and Net.read(machine, edit reply, size - reply.size) is :ok(_) {}
-  reply.utf8_lossy()
+// Whether the reply to a request begins with these bytes. It doesn't wait for the rest.
+fn reply_begins(machine: net.Conn, request: Str, expected: Str) -> Bool {
+  client.write(machine, request)
+  client.read_start(machine, expected.size) == expected
 }
 
 fn ask_from_1000_machines(port: net.Port, job: Str) -> List<net.Conn> {
-  machines = List.filled_by(1000, _ => net.connect("127.0.0.1", port))
-  for machine in machines {
-    if Net.write(machine, job) is not :sent { panic("couldn't ask") }
-  }
+  machines = List.filled_by(1000, _ => client.connect(port))
+  for machine in machines { client.write(machine, job) }
 
   machines
 }
 
 // The wire of the machine that stays is long enough to take its turn with the others' searches.
 fn try_a_long_wire_after_machines_have_gone(port: net.Port) {
-  short_reply = "OK 1 18.0\n17.5 W101 F8D19\n"
-  stays = net.connect("127.0.0.1", port)
-  if ask(stays, "MARK W101 35 400\n", short_reply.size) != short_reply { panic("a wrong reply") }
+  stays = client.connect(port)
+  if not reply_begins(stays, short_request, short_reply) { panic("a wrong reply") }
 
-  others = ask_from_1000_machines(port, longest_request_with_zones())
+  others = ask_from_1000_machines(port, longest_search_request)
   _ = tasks.sleep(200ms)
   for other in others { net.reset(other) }
 
   start = Clock.monotonic()
-  header = "OK 1010 18.0\n"
-  if ask(stays, "MARK W101 101000 100 AVOID 500-510\n", header.size) != header {
+  if not reply_begins(stays, "MARK W101 101000 100 AVOID 500-510\n", "OK 1010 18.0\n") {
     panic("a wrong reply after machines had gone")
   }
 
@@ -182,25 +158,22 @@ fn try_a_long_wire_after_machines_have_gone(port: net.Port) {
 // Whatever the others had asked for, and however far they'd got, a machine that's in line behind
 // them is answered once they reset. It has closed its sending side, which mustn't count as going.
 fn try_each_way_of_going(port: net.Port) {
-  reel = longest_request_with_zones()
-  whole_reply = exchange(port, [reel])[0]
-  for job in [reel.repeat(4), "MARK W101 35 400\n" + reel, "MARK A 1000000 14\n" + reel] {
+  search = longest_search_request
+  whole_reply = exchange(port, [search])[0]
+  for job in [search.repeat(4), short_request + search, most_markers_request + search] {
     for has_finished_sending in [false, true] {
       others = ask_from_1000_machines(port, job)
       if has_finished_sending {
         for other in others { Net.shutdown(other) }
       }
 
-      stays = net.connect("127.0.0.1", port)
-      if Net.write(stays, reel) is not :sent { panic("couldn't ask") }
-      Net.shutdown(stays)
+      stays = client.send_job(port, search)
       _ = tasks.sleep(600ms)
       for other in others { net.reset(other) }
 
       start = Clock.monotonic()
-      var reply = List<u8>()
-      while Net.read(stays, edit reply, 1 << 20) is :ok(_) {}
-      if reply != whole_reply.bytes { panic("a machine that hadn't gone lost its reply") }
+      reply = client.read_to_end(stays)
+      if reply != whole_reply { panic("a machine that hadn't gone lost its reply") }
       if Clock.monotonic() - start > 2s { panic("machines that had gone held up one in line") }
     }
   }
@@ -208,21 +181,15 @@ fn try_each_way_of_going(port: net.Port) {
 
 // Asks for 60 MB of replies, which is more than the system holds, and reads only their start.
 fn stall_in_a_reply(port: net.Port) -> net.Conn {
-  stalled = net.connect("127.0.0.1", port)
-  if Net.write(stalled, "MARK A 1000000 14\n".repeat(50)) is not :sent { panic("couldn't ask") }
+  stalled = client.connect(port)
+  client.write(stalled, most_markers_request.repeat(50))
 
-  var start = List<u8>()
-  if Net.read(stalled, edit start, 16) is not :ok(_) { panic("the reply didn't begin") }
+  if client.read_start(stalled, 16).is_empty() { panic("the reply didn't begin") }
   stalled
 }
 
 // Ends a job whose replies are too large to arrive unread, yet small enough for the system to hold.
-fn pause_after_a_job(port: net.Port) -> net.Conn {
-  paused = net.connect("127.0.0.1", port)
-  if Net.write(paused, "MARK A 200000 14\n") is not :sent { panic("couldn't ask") }
-  Net.shutdown(paused)
-  paused
-}
+fn pause_after_a_job(port: net.Port) -> net.Conn { client.send_job(port, "MARK A 200000 14\n") }
 
 fn main() {
   server = built_server.start()

@@ -15,6 +15,18 @@ pub const second_reply = "OK 1 18.0\n17.5 W102 HANEV\n"
 pub const meter_request = "MARK W101 1000 400\n"
 pub const meter_reply = markers_at("34.0 344.7 655.4 966.0")
 
+// The longest wire, with the narrowest marker at its smallest pitch, has the most markers.
+pub const most_markers_request = "MARK A 1000000 14\n"
+
+// This has the most markers of any wire whose markers move, so the server holds the most for it.
+pub const most_memory_request = "MARK A 1000000 14 AVOID 0-61\n"
+
+// The search takes longest with the most markers, and with all its zones near the start. These
+// zones are 1 mm long, which is the most that the pitch can cross.
+pub const zone_starts = List.filled_by(16, i => 1000 * (i + 1))
+const zones = zone_starts.map(from => "{from}-{from + 1}").join(" ")
+pub const longest_search_request = "MARK A 1000000 15 AVOID {zones}\n"
+
 // The errors that close a connection.
 pub const unknown_command_line = "ERR unknown_command expected MARK LABEL LENGTH PITCH\n"
 pub const too_long_line = "ERR line_too_long a line is at most 1024 bytes\n"
