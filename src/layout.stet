@@ -9,10 +9,10 @@ pub const max_distance_mm = 1_000_000
 pub const max_distance = max_distance_mm * tenths_per_mm
 
 // The first and the last marker lie wholly within this distance of their ends of the wire.
-pub const end_zone = 75 * tenths_per_mm
+pub const max_from_end = 75 * tenths_per_mm
 
 // What's left bare at each end, for stripping and for a terminal, beside a marker of up to 50 mm.
-pub const full_margin = 25 * tenths_per_mm
+pub const full_bare = 25 * tenths_per_mm
 
 // A wire's length, or a pitch.
 pub type Distance = Int where 0 < it <= max_distance and it % 2 == 0
@@ -20,9 +20,9 @@ pub type Distance = Int where 0 < it <= max_distance and it % 2 == 0
 // How much of the wire one marker covers. The widest is that of the longest label.
 pub type Width = Int where 0 < it <= 628 and it % 2 == 0
 
-// Where there's a choice, this much of each end is left bare. A marker that wouldn't fit in an end
-// zone beside the full margin takes its extra width out of that.
-pub fn preferred_margin(width: Width) -> Int { min(full_margin, end_zone - width) }
+// Where there's a choice, this much of each end is left bare. A marker that's too wide to be
+// within 75 mm of its end beside the full 25 mm takes its extra width out of that.
+pub fn preferred_bare(width: Width) -> Int { min(full_bare, max_from_end - width) }
 
 // The same in README.md's words, for claims: 25 mm, less a marker's width past 50 mm.
 pub spec fn wanted_bare(width: Int) -> Int { 250 - max(width - 500, 0) }
@@ -81,7 +81,8 @@ pub spec fn is_too_short_for_two(length: Int, width: Int) -> Bool {
   length - 2 * width < 2 * 250 and length / 2 + width / 2 <= 750
 }
 
-// This many markers fit on the wire side by side, and at full pitches they reach both end zones.
+// This many markers fit on the wire side by side, and at full pitches they come within 75 mm of
+// both ends.
 pub spec fn can_span(length: Int, pitch: Int, width: Int, count: Int) -> Bool {
   count >= 2 and count * width <= length <= (count - 1) * pitch + 2 * 750 - width
 }
@@ -137,7 +138,7 @@ pub fn lay_out(length: Distance, pitch: Distance, width: Width) -> Layout {
     }
   }
 
-  // No marker is wasted: with one fewer, full pitches wouldn't reach both end zones.
+  // No marker is wasted: with one fewer, full pitches wouldn't come within 75 mm of both ends.
   claim if succeeds and result.count > 2 { (result.count - 2) * pitch + 2 * 750 - width < length }
 
   // Both ends are left equally bare.
@@ -161,23 +162,23 @@ pub fn lay_out(length: Distance, pitch: Distance, width: Width) -> Layout {
 
   if length < width { fail Refusal.wire_too_short }
 
-  margin = preferred_margin(width)
-  two_crowd_the_ends = length < 2 * (width + margin)
-  one_serves_both_ends = length + width <= 2 * end_zone
+  bare = preferred_bare(width)
+  two_crowd_the_ends = length < 2 * (width + bare)
+  one_serves_both_ends = length + width <= 2 * max_from_end
   if two_crowd_the_ends and one_serves_both_ends { return Layout { count: 1, first: length / 2 } }
 
   if pitch < width { fail Refusal.pitch_too_small }
 
   // A span runs from the center of the first marker to the center of the last.
-  shortest_span = max(length + width - 2 * end_zone, width)
+  shortest_span = max(length + width - 2 * max_from_end, width)
   steps = shortest_span.ceil_div(pitch)
 
-  // Fewer markers wouldn't reach both end zones, so there's no layout unless this many fit.
+  // Fewer markers wouldn't come near enough to both ends, so there's no layout unless these fit.
   if (steps + 1) * width > length { fail Refusal.no_room }
   prove can_span(length, pitch, width, steps + 1)
 
-  // The margins give way if the markers would overlap, or be farther apart than the pitch.
-  preferred_span = length - width - 2 * margin
+  // The bare ends give way if the markers would overlap, or be farther apart than the pitch.
+  preferred_span = length - width - 2 * bare
   span = preferred_span.clamp(steps * width, steps * pitch)
 
   Layout {

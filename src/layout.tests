@@ -35,7 +35,7 @@ test "markers are evenly spaced, and leave 25 mm bare at each end" {
   expect centers(10_000, 50_000, 200) == [350, 9650]
 }
 
-test "a marker is added only when the others can't reach the end zones" {
+test "a marker is added only when the others can't come within 75 mm of both ends" {
   expect centers(4300, 3000, 200) == [650, 3650]
   expect centers(4310, 3000, 200) == [350, 2155, 3960]
 }

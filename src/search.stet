@@ -7,7 +7,7 @@
 part proofs/search
 
 import ./choices { Choices }
-import ./layout { Distance, Layout, Width, end_zone, full_margin, max_distance, wanted_bare }
+import ./layout { Distance, Layout, Width, full_bare, max_distance, max_from_end, wanted_bare }
 import ./positions { Positions, Span, covers, is_as_near, within, without }
 import ./zone_rules { can_follow, is_clear, is_preferred, is_start_bare, is_valid }
 
@@ -17,9 +17,9 @@ pub data Zone { from: Int, to: Int } where 0 <= from < to <= max_distance
 pub data Wire { length: Distance, pitch: Distance, width: Width, zones: List<Zone> }
 
 // How much has to be left bare at each end of the wire.
-data Margins { start: Margin, end: Margin }
+data BareEnds { start: Bare, end: Bare }
 
-type Margin = Int where 0 <= it <= full_margin
+type Bare = Int where 0 <= it <= full_bare
 
 // Returns the centers, or none if there's no valid layout. They aim to be evenly spaced between
 // the first and the last center of `plain`, which is the wire's layout without zones.
@@ -38,36 +38,36 @@ pub fn best_centers(wire: Wire, plain: Layout) -> List<u32>? {
     }
   }
 
-  var margins = Margins { start: 0, end: 0 }
-  var choices = try choices_for(wire, margins)
+  var bare_ends = BareEnds { start: 0, end: 0 }
+  var choices = try choices_for(wire, bare_ends)
 
   // An end is left bare only if that takes no extra marker.
-  margin = layout.preferred_margin(wire.width)
-  bare_start = Margins { ..margins, start: margin }
-  if choices_for(wire, bare_start) is some(narrower) and narrower.count <= choices.count {
-    margins = bare_start
+  bare = layout.preferred_bare(wire.width)
+  with_bare_start = BareEnds { ..bare_ends, start: bare }
+  if choices_for(wire, with_bare_start) is some(narrower) and narrower.count <= choices.count {
+    bare_ends = with_bare_start
     choices = narrower
   }
 
-  bare_end = Margins { ..margins, end: margin }
-  if choices_for(wire, bare_end) is some(narrower) and narrower.count <= choices.count {
-    margins = bare_end
+  with_bare_end = BareEnds { ..bare_ends, end: bare }
+  if choices_for(wire, with_bare_end) is some(narrower) and narrower.count <= choices.count {
+    bare_ends = with_bare_end
     choices = narrower
   }
 
-  // The margins and the choices have now settled the first three steps of the order of preference.
+  // The bare ends and the choices now settle the first three steps of the order of preference.
   prove every other: List<u32> {
-    if is_valid(wire, other) { covers_rival(wire, margins, choices, other) }
+    if is_valid(wire, other) { covers_rival(wire, bare_ends, choices, other) }
   }
 
   aims = plain.spread(choices.count)
   centers = pick_centers(wire, choices, aims)
-  prove fits(wire, margins, centers)
+  prove fits(wire, bare_ends, centers)
   prove every other: List<u32> {
     if is_valid(wire, other) { is_preferred(wire, plain, centers, other) }
   } by {
     // Picking the nearest choice for each marker in turn settles the fourth.
-    picked_is_preferred(wire, plain, margins, choices, aims, centers, other)
+    picked_is_preferred(wire, plain, bare_ends, choices, aims, centers, other)
   }
 
   centers
@@ -86,20 +86,21 @@ fn clear_positions(wire: Wire) -> Positions {
   clear
 }
 
-// Finds the layouts with these margins that have the fewest markers, or none if there aren't any.
+// Finds the layouts with these bare ends that have the fewest markers, or none if there are none.
 // Returns a set of positions for each marker, from the last to the first. Whichever is picked for
 // one marker, the set of the next marker along the wire has one that can follow it.
-fn choices_for(wire: Wire, margins: Margins) -> Choices? {
+fn choices_for(wire: Wire, bare_ends: BareEnds) -> Choices? {
   proved require wire.width <= wire.pitch
 
-  claim if result is some(choices) { can_be_picked(wire, margins, choices) }
+  claim if result is some(choices) { can_be_picked(wire, bare_ends, choices) }
   claim every other: List<u32> {
-    if fits(wire, margins, other) { result is some(choices) and has_or_beats(choices, other) }
+    if fits(wire, bare_ends, other) { result is some(choices) and has_or_beats(choices, other) }
   }
 
   half = wire.width / 2
   var unreached = clear_positions(wire)
-  var latest = within(unreached, wire.length - end_zone + half, wire.length - margins.end - half)
+  var latest =
+    within(unreached, wire.length - max_from_end + half, wire.length - bare_ends.end - half)
   var choices = Choices(wire.pitch)
 
   while not latest.is_empty() {
@@ -109,14 +110,14 @@ fn choices_for(wire: Wire, margins: Margins) -> Choices? {
 
     invariant every at: Int {
       if covers(latest, at) {
-        at + choices.count < wire.length and leads_on(wire, margins, choices, choices.count, at)
+        at + choices.count < wire.length and leads_on(wire, bare_ends, choices, choices.count, at)
       }
     }
 
     // Every choice so far leads to the end of the wire, and no layout that fits has been lost.
-    invariant all_lead_on(wire, margins, choices)
+    invariant all_lead_on(wire, bare_ends, choices)
     invariant every other: List<u32> {
-      if fits(wire, margins, other) { is_tracked(other, 1, choices, latest, unreached) }
+      if fits(wire, bare_ends, other) { is_tracked(other, 1, choices, latest, unreached) }
     }
 
     decreases wire.length - choices.count
@@ -127,22 +128,22 @@ fn choices_for(wire: Wire, margins: Margins) -> Choices? {
     choices.push(latest)
     latest = earlier
 
-    proof one_more_leads_on(wire, margins, old_choices, later, choices)
+    proof one_more_leads_on(wire, bare_ends, old_choices, later, choices)
 
     prove every other: List<u32> {
-      if fits(wire, margins, other) { is_tracked(other, 0, choices, latest, unreached) }
+      if fits(wire, bare_ends, other) { is_tracked(other, 0, choices, latest, unreached) }
     } by {
       stays_tracked(wire, other, old_choices, later, old_unreached, choices, latest, unreached)
     }
 
-    firsts = within(latest, margins.start + half, end_zone - half)
+    firsts = within(latest, bare_ends.start + half, max_from_end - half)
     if not firsts.is_empty() {
       spec rest = choices
       prove covers(firsts, firsts[0].low)
       choices.push(firsts)
-      proof one_more_leads_on(wire, margins, rest, firsts, choices)
+      proof one_more_leads_on(wire, bare_ends, rest, firsts, choices)
       prove every other: List<u32> {
-        if fits(wire, margins, other) { has_or_beats(choices, other) }
+        if fits(wire, bare_ends, other) { has_or_beats(choices, other) }
       }
 
       return choices
@@ -192,7 +193,7 @@ fn step_back(wire: Wire, later: [Span], edit unreached: Positions) -> Positions 
 
 // Puts each marker in turn as near to its aim as its choices and the marker before it allow.
 fn pick_centers(wire: Wire, choices: Choices, aims: Layout) -> List<u32> {
-  proved require can_be_picked(wire, Margins { start: 0, end: 0 }, choices)
+  proved require can_be_picked(wire, BareEnds { start: 0, end: 0 }, choices)
   proved require aims.count == choices.count
     and every i in 0..aims.count { aims.center(i) <= wire.length }
 

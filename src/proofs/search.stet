@@ -1,24 +1,25 @@
 // The terms and lemmas that the proofs in search.stet use.
 part of search
 
-// A valid layout that leaves these margins bare.
-spec fn fits(wire: Wire, margins: Margins, centers: [u32]) -> Bool {
+// A valid layout that leaves at least these ends bare.
+spec fn fits(wire: Wire, bare_ends: BareEnds, centers: [u32]) -> Bool {
   is_valid(wire, centers)
-    and centers[0] - wire.width / 2 >= margins.start
-    and centers[centers.size - 1] + wire.width / 2 <= wire.length - margins.end
+    and centers[0] - wire.width / 2 >= bare_ends.start
+    and centers[centers.size - 1] + wire.width / 2 <= wire.length - bare_ends.end
 }
 
 // A marker here is clear, and either ends the layout or can be followed by one of the next choices.
 spec fn leads_on(
   wire: Wire,
-  margins: Margins,
+  bare_ends: BareEnds,
   choices: Choices,
   markers_after: Int,
   at: Int,
 ) -> Bool {
   is_clear(wire, at)
     and if markers_after == 0 {
-      wire.length - 750 <= at - wire.width / 2 and at + wire.width / 2 <= wire.length - margins.end
+      wire.length - 750 <= at - wire.width / 2
+        and at + wire.width / 2 <= wire.length - bare_ends.end
     } else {
       any next: Int {
         choices.allows(markers_after - 1, next) and can_follow(wire, at, next)
@@ -26,22 +27,22 @@ spec fn leads_on(
     }
 }
 
-spec fn all_lead_on(wire: Wire, margins: Margins, choices: Choices) -> Bool {
+spec fn all_lead_on(wire: Wire, bare_ends: BareEnds, choices: Choices) -> Bool {
   every after in 0..choices.count {
     every at: Int {
-      if choices.allows(after, at) { leads_on(wire, margins, choices, after, at) }
+      if choices.allows(after, at) { leads_on(wire, bare_ends, choices, after, at) }
     }
   }
 }
 
 // There's a first marker to pick, and whatever is picked leads to a layout that fits.
-spec fn can_be_picked(wire: Wire, margins: Margins, choices: Choices) -> Bool {
+spec fn can_be_picked(wire: Wire, bare_ends: BareEnds, choices: Choices) -> Bool {
   choices.count >= 2
-    and all_lead_on(wire, margins, choices)
+    and all_lead_on(wire, bare_ends, choices)
     and (any at: Int { choices.allows(choices.count - 1, at) })
     and every at: Int {
       if choices.allows(choices.count - 1, at) {
-        margins.start <= at - wire.width / 2 and at + wire.width / 2 <= 750
+        bare_ends.start <= at - wire.width / 2 and at + wire.width / 2 <= 750
       }
     }
 }
@@ -69,17 +70,17 @@ spec fn is_pushed(before: Choices, spans: [Span], after: Choices) -> Bool {
 
 proof fn one_more_leads_on(
   wire: Wire,
-  margins: Margins,
+  bare_ends: BareEnds,
   before: Choices,
   spans: [Span],
   after: Choices,
 ) {
-  require is_pushed(before, spans, after), all_lead_on(wire, margins, before)
+  require is_pushed(before, spans, after), all_lead_on(wire, bare_ends, before)
   require every at: Int {
-    if covers(spans, at) { leads_on(wire, margins, before, before.count, at) }
+    if covers(spans, at) { leads_on(wire, bare_ends, before, before.count, at) }
   }
 
-  claim all_lead_on(wire, margins, after)
+  claim all_lead_on(wire, bare_ends, after)
 }
 
 spec fn is_in_reach(wire: Wire, later: [Span], at: Int) -> Bool {
@@ -213,34 +214,34 @@ spec fn is_picked(wire: Wire, choices: Choices, aims: Layout, centers: [u32]) ->
 }
 
 // No valid layout has fewer markers than the choices are for. One that has as many leaves an end
-// bare only if the margins do, with the start decided first, and is among the choices if it keeps
-// the margins.
-spec fn covers_rival(wire: Wire, margins: Margins, choices: Choices, other: [u32]) -> Bool {
+// bare only if `bare_ends` does, with the start decided first, and is among the choices if it keeps
+// those bare ends.
+spec fn covers_rival(wire: Wire, bare_ends: BareEnds, choices: Choices, other: [u32]) -> Bool {
   choices.count <= other.size
     and if choices.count == other.size {
       bare = wanted_bare(wire.width)
-      (if is_start_bare(wire, other) { margins.start == bare })
-        and (if fits(wire, Margins { ..margins, end: bare }, other) { margins.end == bare })
-        and if fits(wire, margins, other) { has_tail_of(choices, other) }
+      (if is_start_bare(wire, other) { bare_ends.start == bare })
+        and (if fits(wire, BareEnds { ..bare_ends, end: bare }, other) { bare_ends.end == bare })
+        and if fits(wire, bare_ends, other) { has_tail_of(choices, other) }
     }
 }
 
 proof fn picked_is_preferred(
   wire: Wire,
   plain: Layout,
-  margins: Margins,
+  bare_ends: BareEnds,
   choices: Choices,
   aims: Layout,
   ours: [u32],
   other: [u32],
 ) {
   require plain.count >= 1, ours.size == choices.count, aims.count == choices.count
-  require margins.start == 0 or margins.start == wanted_bare(wire.width)
-  require margins.end == 0 or margins.end == wanted_bare(wire.width)
-  require fits(wire, margins, ours), is_picked(wire, choices, aims, ours)
+  require bare_ends.start == 0 or bare_ends.start == wanted_bare(wire.width)
+  require bare_ends.end == 0 or bare_ends.end == wanted_bare(wire.width)
+  require fits(wire, bare_ends, ours), is_picked(wire, choices, aims, ours)
   require every i in 0..aims.count { aims.center(i) == zone_rules.aim(plain, aims.count, i) }
-  require is_valid(wire, other), covers_rival(wire, margins, choices, other)
-  require covers_rival(wire, margins, choices, ours)
+  require is_valid(wire, other), covers_rival(wire, bare_ends, choices, other)
+  require covers_rival(wire, bare_ends, choices, ours)
 
   claim is_preferred(wire, plain, ours, other)
 }
