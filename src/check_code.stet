@@ -8,7 +8,7 @@ import siphash
 // Crockford's base 32, which leaves out the letters that are easily misread: I, L, O and U.
 const alphabet = "0123456789ABCDEFGHJKMNPQRSTVWXYZ"
 const bits_per_character = 5
-const code_size = 5
+pub const code_size = 5
 
 pub type ShopKey { bytes: [u8; 16] }
 

@@ -2,6 +2,7 @@
 //
 // Every measurement here is in tenths of a millimeter. Lengths and widths are even, so the middle
 // of a wire and the edges of a marker are exact.
+import ./marker { Width }
 import ./zone_rules
 
 pub const tenths_per_mm = 10
@@ -16,9 +17,6 @@ pub const full_bare = 25 * tenths_per_mm
 
 // A wire's length, or a pitch.
 pub type Distance = Int where 0 < it <= max_distance and it % 2 == 0
-
-// How much of the wire one marker covers. The widest is that of the longest label.
-pub type Width = Int where 0 < it <= 628 and it % 2 == 0
 
 // Where there's a choice, this much of each end is left bare. A marker that's too wide to be
 // within 75 mm of its end beside the full 25 mm takes its extra width out of that.

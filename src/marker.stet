@@ -1,13 +1,18 @@
 // What's printed on a wire, and how much room it takes.
-import ./check_code { ShopKey }
-import ./layout { Width }
+import ./check_code { ShopKey, code_size }
+import ./layout
 
-// With a space and the check code, this many characters fill the widest marker.
 pub const max_label_size = 32
 
 // These are in tenths of a millimeter. The clear space keeps adjacent markers' text apart.
 const character_width = 16
 const clear_space = 10
+
+// The longest label, a space and the check code, with the clear space at each side: 62.8 mm.
+const max_width = (max_label_size + 1 + code_size) * character_width + 2 * clear_space
+
+// How much of the wire one marker covers.
+pub type Width = Int where 0 < it <= max_width and it % 2 == 0
 
 pub type Label = Text where 1 <= it.size <= max_label_size and it.bytes.all(c => c is '!'..='~')
 

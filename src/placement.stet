@@ -1,5 +1,6 @@
 // Decides where the markers go on a wire that may have zones, or refuses it.
 import ./layout { Layout, Refusal, is_too_short_for_two }
+import ./marker { Width }
 import ./search { Wire, Zone }
 import ./zone_rules { is_clear, is_preferred, is_valid }
 
@@ -138,7 +139,7 @@ proof fn steps_add_up(wire: Wire, centers: [u32], steps: Int) {
   if steps > 0 { steps_add_up(wire, centers, steps - 1) }
 }
 
-fn has_marker_in(plain: Layout, width: layout.Width, zone: Zone) -> Bool {
+fn has_marker_in(plain: Layout, width: Width, zone: Zone) -> Bool {
   for index in 0..plain.count {
     if zone.from - width / 2 < plain.center(index) < zone.to + width / 2 { return true }
   }

@@ -7,7 +7,8 @@
 part proofs/search
 
 import ./choices { Choices }
-import ./layout { Distance, Layout, Width, full_bare, max_distance, max_from_end, wanted_bare }
+import ./layout { Distance, Layout, full_bare, max_distance, max_from_end, wanted_bare }
+import ./marker { Width }
 import ./positions { Positions, Span, covers, is_as_near, within, without }
 import ./zone_rules { can_follow, is_clear, is_preferred, is_start_bare, is_valid }
 
