@@ -2,8 +2,8 @@
 //
 // Away from any zone, a marker's positions are those of the next, a pitch nearer the start. Such a
 // run of markers shares one set, so a wire with 70,000 markers needs only a few sets.
-import ./layout { Distance, max_distance }
 import ./positions { Positions, Span, covers, is_as_near }
+import ./wire { Distance, max_distance }
 
 pub type Choices { pitch: Distance, runs: List<Run> = [], pub readonly count: Count = 0 }
   claim every run in @runs { run.markers_after < @count }

@@ -3,20 +3,14 @@
 // Every measurement here is in tenths of a millimeter. Lengths and widths are even, so the middle
 // of a wire and the edges of a marker are exact.
 import ./marker { Width }
+import ./wire { Distance, max_distance, tenths_per_mm }
 import ./zone_rules
-
-pub const tenths_per_mm = 10
-pub const max_distance_mm = 1_000_000
-pub const max_distance = max_distance_mm * tenths_per_mm
 
 // The first and the last marker lie wholly within this distance of their ends of the wire.
 pub const max_from_end = 75 * tenths_per_mm
 
 // What's left bare at each end, for stripping and for a terminal, beside a marker of up to 50 mm.
 pub const full_bare = 25 * tenths_per_mm
-
-// A wire's length, or a pitch.
-pub type Distance = Int where 0 < it <= max_distance and it % 2 == 0
 
 // Where there's a choice, this much of each end is left bare. A marker that's too wide to be
 // within 75 mm of its end beside the full 25 mm takes its extra width out of that.

@@ -5,7 +5,7 @@ import tasks
 import server/listener
 import ./layout
 import ./placement { Placement }
-import ./search
+import ./wire { Wire }
 
 // Searching a wire that's this many pitches long takes about a millisecond.
 const max_quick_pitches = 1000
@@ -15,7 +15,7 @@ const reset_check_interval = 250ms
 
 // A long search runs on a helper thread, and fails with `:aborted` if its machine resets the
 // connection meanwhile. Any other wire is placed at once, so that it doesn't wait behind those.
-pub fn place_unless_machine_goes(wire: search.Wire, socket: net.Conn) -> Placement {
+pub fn place_unless_machine_goes(wire: Wire, socket: net.Conn) -> Placement {
   claim if succeeds { placement.place(wire) returns places and result == places }
   claim if fails layout.Refusal(refusal) { placement.place(wire) fails refusal }
   claim if fails listener.EndReason(_) { wire.zones.size > 0 and wire.length > 1000 * wire.pitch }

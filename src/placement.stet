@@ -1,7 +1,8 @@
 // Decides where the markers go on a wire that may have zones, or refuses it.
 import ./layout { Layout, Refusal, is_too_short_for_two }
 import ./marker { Width }
-import ./search { Wire, Zone }
+import ./search
+import ./wire { Wire, Zone }
 import ./zone_rules { is_clear, is_preferred, is_valid }
 
 // The plain layout, or the centers of markers that had to give way to zones.

@@ -1,12 +1,8 @@
+import ./sample_wires { wire_from_mm }
+
 // Takes millimeters, for a marker that's 18 mm wide, and returns tenths.
 fn centers(length: Int, pitch: Int, zones: [(Int, Int)]) -> List<Int> {
-  places = place(Wire {
-    length: 10 * length,
-    pitch: 10 * pitch,
-    width: 180,
-    zones: zones.map(((from, to)) => Zone { from: 10 * from, to: 10 * to }),
-  })
-
+  places = place(wire_from_mm(length, pitch, zones))
   List.filled_by(places.count(), index => places.center(index))
 }
 

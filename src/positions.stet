@@ -2,7 +2,7 @@
 //
 // A wire has millions of positions, so a set is a list of spans. Every range includes both its
 // ends.
-import ./layout { max_distance }
+import ./wire { max_distance }
 
 pub data Span { low: Int, high: Int } where 0 <= low <= high <= max_distance
 

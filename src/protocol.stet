@@ -1,8 +1,8 @@
 // Reads requests and words replies. README.md describes the protocol.
-import ./layout { Distance, max_distance_mm, tenths_per_mm }
+import ./layout
 import ./marker { Label, Marker, max_label_size }
 import ./reply_spec
-import ./search { Wire, Zone }
+import ./wire { Distance, Wire, Zone, max_distance_mm, tenths_per_mm }
 
 pub const max_line_size = 1024
 const max_zones = 16

@@ -7,15 +7,10 @@
 part proofs/search
 
 import ./choices { Choices }
-import ./layout { Distance, Layout, full_bare, max_distance, max_from_end, wanted_bare }
-import ./marker { Width }
+import ./layout { Layout, full_bare, max_from_end, wanted_bare }
 import ./positions { Positions, Span, covers, is_as_near, within, without }
+import ./wire { Wire }
 import ./zone_rules { can_follow, is_clear, is_preferred, is_start_bare, is_valid }
-
-// A stretch of the wire that no marker may cover, though one may touch it.
-pub data Zone { from: Int, to: Int } where 0 <= from < to <= max_distance
-
-pub data Wire { length: Distance, pitch: Distance, width: Width, zones: List<Zone> }
 
 // How much has to be left bare at each end of the wire.
 data BareEnds { start: Bare, end: Bare }

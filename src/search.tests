@@ -1,5 +1,7 @@
 // Compares the search with a slow model, which follows README.md's rules a position at a time.
 import random
+import ./marker { Width }
+import ./sample_wires { wire_from_mm }
 
 fn is_clear_in_model(wire: Wire, center: Int) -> Bool {
   (left, right) = (center - wire.width / 2, center + wire.width / 2)
@@ -84,12 +86,12 @@ fn draw_wire(edit rng: random.Rng) -> Wire {
   length_mm = 151 + rng.below(300)
   pitch_mm = width.ceil_div(10) + rng.below(if rng.below(2) == 0 { 8 } else { 120 })
   longest_zone_mm = max(pitch_mm - width / 10, 1)
-  zones = List.filled_by(1 + rng.below(6), _ => {
+  zones_mm = List.filled_by(1 + rng.below(6), _ => {
     from = rng.below(length_mm)
-    Zone { from: 10 * from, to: 10 * min(from + 1 + rng.below(longest_zone_mm), length_mm) }
+    (from, min(from + 1 + rng.below(longest_zone_mm), length_mm))
   })
 
-  Wire { length: 10 * length_mm, pitch: 10 * pitch_mm, width, zones }
+  wire_from_mm(length_mm, pitch_mm, zones_mm, width)
 }
 
 test "the search agrees with a model that tries every position" (seed: u64) {
@@ -108,13 +110,7 @@ test "the search agrees with a model that tries every position" (seed: u64) {
 // Takes millimeters, for a marker that's 18 mm wide unless `width` gives tenths, and returns
 // tenths.
 fn search_mm(length: Int, pitch: Int, zones: [(Int, Int)], width: Width = 180) -> List<Int>? {
-  wire = Wire {
-    length: 10 * length,
-    pitch: 10 * pitch,
-    width,
-    zones: zones.map(((from, to)) => Zone { from: 10 * from, to: 10 * to }),
-  }
-
+  wire = wire_from_mm(length, pitch, zones, width)
   plain = layout.lay_out(wire.length, wire.pitch, wire.width)
   found = found_centers(wire, plain)
   expect found == model_centers(wire, plain)

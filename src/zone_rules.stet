@@ -4,7 +4,7 @@
 // change it too.
 import ./layout { Layout, wanted_bare }
 import ./positions { is_as_near }
-import ./search { Wire }
+import ./wire { Wire }
 
 // A marker here lies wholly on the wire, and none of it is inside any zone.
 pub spec fn is_clear(wire: Wire, center: Int) -> Bool {
