@@ -193,7 +193,7 @@ left with nothing bare. To prevent that, name the end as a zone.
 
 The longest wire, with any 16 zones, is answered within 2 s, and doesn't hold up other machines. But
 wires with zones that are over 1,000 pitches long take turns with each other, so many of those at
-once take longer.
+once take longer. No other wire waits for them.
 
 ## The check code
 A scanner that has the key can work out the code. Take the SipHash-2-4 of the label's bytes under
